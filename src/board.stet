@@ -1,5 +1,5 @@
 // The beads in the triangle, and the shapes that they make.
-import ./mirrors { Cell, cell_count }
+import ./mirrors { Cell, Side, cell_count }
 import ./shapes { Shape }
 
 pub type Color = ruby | aqua | gold
@@ -15,6 +15,8 @@ pub fn Board.completes(self, shape: Shape) -> Bool {
 
 // A bead is set if it's part of a complete shape. The others are loose.
 pub fn Board.is_set(self, cell: Cell) -> Bool {
+  claim if result { @beads[cell] is not none }
+
   shapes.all.any(shape => @completes(shape) and shape.cells.has(cell))
 }
 
@@ -28,5 +30,38 @@ pub fn Board.with_bead(self, cell: Cell, color: Color) -> Board {
 
   var board = self
   board.beads[cell] = color
+  board
+}
+
+spec fn keeps_set_beads(before: Board, after: Board) -> Bool {
+  every cell in 0..cell_count {
+    if before.is_set(cell) { after.beads[cell] == before.beads[cell] }
+  }
+}
+
+// Lets each loose bead fall straight toward `side`, until it meets the mirror or another bead.
+pub fn Board.tumbled(self, side: Side) -> Board {
+  // No bead is lost, made or recolored, and set beads stay where they are.
+  claim every color: Color { result.beads.count_of(color) == @beads.count_of(color) }
+  claim keeps_set_beads(self, result)
+
+  var board = self
+  for lane in mirrors.lanes[Int(side)] {
+    invariant keeps_set_beads(self, board)
+
+    for start, cell in lane {
+      invariant keeps_set_beads(self, board)
+
+      if @beads[cell] is none or @is_set(cell) { continue }
+      var height = start
+      while height > 0 and board.beads[lane[height - 1]] is none {
+        invariant keeps_set_beads(self, board) and not @is_set(lane[height])
+
+        board.beads.swap(lane[height], lane[height - 1])
+        height -= 1
+      }
+    }
+  }
+
   board
 }

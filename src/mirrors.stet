@@ -72,6 +72,20 @@ pub fn Spot.cell(self) -> Cell {
   cell_spots.find(spot) else panic("a spot in front of all three mirrors is a cell")
 }
 
+// For each side, the lines of cells that run straight away from it, with the nearest cell first.
+pub const lanes: List<List<List<Cell>>> = Side.all.map(list_lanes)
+
+fn list_lanes(side: Side) -> List<List<Cell>> {
+  others = Side.all.filter(other => other != side)
+  var found = List<List<Cell>>()
+  for offset in (1 - side_length)..side_length {
+    lane = cell_spots.filter(spot => spot.distance(others[0]) - spot.distance(others[1]) == offset)
+    found.push(lane.sorted_by(spot => spot.distance(side)).map(spot => spot.cell()))
+  }
+
+  found
+}
+
 // A letter for the cell's column and a number for its strip, from a1 to i1 and up to e5.
 pub fn cell_name(cell: Cell) -> Text {
   spot = cell_spots[cell]

@@ -58,3 +58,8 @@ test "neighbors are one strip apart, and only in one direction" (x: i8, y: i8, s
     expect gap.abs() == (if other == side { 1 } else { 0 })
   }
 }
+
+test "a side's lanes hold each cell once" {
+  cells = lanes[Int(each(Side.all))].flat_map(lane => copy lane)
+  expect cells.size == cell_count and Set.of(cells).size == cell_count
+}
