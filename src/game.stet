@@ -1,0 +1,124 @@
+// The rules of play: whose turn it is, which moves are allowed, and what they earn.
+import random
+import ./board { Board, Color }
+import ./mirrors { Cell, Side, cell_count }
+import ./shapes { Shape }
+
+// With 25 cells, this leaves even the last bead a choice of two.
+pub const turns_each = 12
+
+// Both players get these beads, each in an order of their own.
+const full_string: [Color; turns_each] = [
+  :ruby,
+  :ruby,
+  :ruby,
+  :ruby,
+  :ruby,
+  :ruby,
+  :aqua,
+  :aqua,
+  :aqua,
+  :aqua,
+  :gold,
+  :gold,
+]
+
+pub type Seat = first | second
+pub type Move = place(Cell) | turn(Side)
+pub type Refusal = game_over | cell_taken | already_turned | nothing_tumbles
+
+pub type BeadCount = Int where 0 <= it <= turns_each
+
+pub data Player {
+  string: [Color; turns_each],
+  placed: BeadCount = 0,
+  has_turned: Bool = false,
+  score: Int = 0,
+}
+
+// What a move does: the board after it, and the shapes that it completes.
+pub data Outcome { board: Board, shapes: List<Shape> }
+
+pub type Game { pub readonly board: Board, pub readonly first: Player, pub readonly second: Player }
+
+pub fn Player.turns_taken(self) -> Int {
+  @placed + (if @has_turned { 1 } else { 0 })
+}
+
+pub fn Outcome.points(self) -> Int { @shapes.sum(shape => shape.points()) }
+
+pub fn Game.new(first: [Color; turns_each], second: [Color; turns_each]) -> Game {
+  Game { board: Board {}, first: Player { string: first }, second: Player { string: second } }
+}
+
+pub fn Game.deal(edit rng: random.Rng) -> Game {
+  var first = copy full_string, second = copy full_string
+  rng.shuffle(edit first)
+  rng.shuffle(edit second)
+  Game(first, second)
+}
+
+pub fn Game.player(self, seat: Seat) -> Player {
+  match seat {
+    :first => @first
+    :second => @second
+  }
+}
+
+pub fn Game.to_move(self) -> Seat {
+  if @first.turns_taken() == @second.turns_taken() { :first } else { :second }
+}
+
+pub fn Game.is_over(self) -> Bool { @second.turns_taken() == turns_each }
+
+// The player with the higher score, or none if they're level.
+pub fn Game.leader(self) -> Seat? {
+  if @first.score == @second.score { return none }
+  if @first.score > @second.score { :first } else { :second }
+}
+
+// What the move would do. It fails if the move isn't allowed.
+pub fn Game.preview(self, move: Move) -> Outcome {
+  if @is_over() { fail Refusal.game_over }
+  player = @player(@to_move())
+  board = match move {
+    :place(cell) => {
+      if @board.beads[cell] is not none { fail Refusal.cell_taken }
+      @board.with_bead(cell, player.string[player.placed])
+    }
+    :turn(side) => {
+      if player.has_turned { fail Refusal.already_turned }
+      @board.tumbled(side)
+    }
+  }
+
+  if board == @board { fail Refusal.nothing_tumbles }
+  Outcome { board, shapes: board.shapes_since(@board) }
+}
+
+pub fn Game.play(edit self, move: Move) -> Outcome {
+  outcome = @preview(move)
+  edit player = if @to_move() == :first { @first } else { @second }
+  player.score += outcome.points()
+  match move {
+    :place(_) => player.placed += 1
+    :turn(_) => player.has_turned = true
+  }
+
+  @board = outcome.board
+  outcome
+}
+
+pub const all_moves: List<Move> =
+  List.filled_by(cell_count, cell => Move.place(cell)) + Side.all.map(side => Move.turn(side))
+
+// Each move that's allowed, with what it would do.
+pub fn Game.choices(self) -> List<(Move, Outcome)> {
+  var choices = List<(Move, Outcome)>()
+  for move in all_moves {
+    outcome = @preview(move) catch _ { continue }
+    choices.push((move, outcome))
+  }
+
+  choices
+}
