@@ -20,13 +20,29 @@ pub fn Board.is_set(self, cell: Cell) -> Bool {
   shapes.all.any(shape => @completes(shape) and shape.cells.has(cell))
 }
 
+// The points of all the complete shapes, each counted once.
+pub spec fn Board.worth(self) -> Int {
+  shapes.all.sum(shape => if @completes(shape) { shape.points() } else { 0 })
+}
+
+pub spec fn Board.keeps_shapes_of(self, before: Board) -> Bool {
+  every shape in shapes.all {
+    if before.completes(shape) { @completes(shape) }
+  }
+}
+
 // The shapes that are complete now, and weren't before.
 pub fn Board.shapes_since(self, before: Board) -> List<Shape> {
+  claim if @keeps_shapes_of(before) {
+    result.sum(shape => shape.points()) == @worth() - before.worth()
+  }
+
   shapes.all.filter(shape => @completes(shape) and not before.completes(shape))
 }
 
 pub fn Board.with_bead(self, cell: Cell, color: Color) -> Board {
   require @beads[cell] is none
+  claim result.keeps_shapes_of(self)
 
   var board = self
   board.beads[cell] = color
@@ -43,7 +59,9 @@ spec fn keeps_set_beads(before: Board, after: Board) -> Bool {
 pub fn Board.tumbled(self, side: Side) -> Board {
   // No bead is lost, made or recolored, and set beads stay where they are.
   claim every color: Color { result.beads.count_of(color) == @beads.count_of(color) }
+  claim result.beads.count(bead => bead is not none) == @beads.count(bead => bead is not none)
   claim keeps_set_beads(self, result)
+  claim result.keeps_shapes_of(self)
 
   var board = self
   for lane in mirrors.lanes[Int(side)] {

@@ -40,6 +40,17 @@ pub data Player {
 pub data Outcome { board: Board, shapes: List<Shape> }
 
 pub type Game { pub readonly board: Board, pub readonly first: Player, pub readonly second: Player }
+  // Every complete shape has been paid for exactly once.
+  claim @first.score + @second.score == @board.worth()
+  // The triangle holds as many beads as were placed.
+  claim @board.beads.count(bead => bead is not none) == @first.placed + @second.placed
+  // The players take turns, and neither gets more than their share.
+  claim @second.turns_taken() <= @first.turns_taken() <= @second.turns_taken() + 1
+  claim @first.turns_taken() <= turns_each
+
+pub fn Seat.other(self) -> Seat {
+  if self == :first { :second } else { :first }
+}
 
 pub fn Player.turns_taken(self) -> Int {
   @placed + (if @has_turned { 1 } else { 0 })
@@ -79,6 +90,17 @@ pub fn Game.leader(self) -> Seat? {
 
 // What the move would do. It fails if the move isn't allowed.
 pub fn Game.preview(self, move: Move) -> Outcome {
+  // These are the only reasons for refusing a move.
+  claim fails
+    == (@is_over() or match move {
+      :place(cell) => @board.beads[cell] is not none
+      :turn(side) => @player(@to_move()).has_turned or @board.tumbled(side) == @board
+    })
+
+  // A move earns what it adds to the picture, and breaks no shape.
+  claim if succeeds { result.points() == result.board.worth() - @board.worth() }
+  claim if succeeds { result.board.keeps_shapes_of(@board) }
+
   if @is_over() { fail Refusal.game_over }
   player = @player(@to_move())
   board = match move {
@@ -97,6 +119,26 @@ pub fn Game.preview(self, move: Move) -> Outcome {
 }
 
 pub fn Game.play(edit self, move: Move) -> Outcome {
+  // A move does exactly what its preview said, and only the mover gains.
+  spec mover = (old self).to_move()
+  claim if (old self).preview(move) returns previewed {
+    succeeds
+      and result == previewed
+      and @board == previewed.board
+      and @player(mover).score == (old self).player(mover).score + previewed.points()
+      and @player(mover.other()) == (old self).player(mover.other())
+  }
+
+  claim if fails { self == old self }
+  claim if succeeds { @to_move() == mover.other() }
+
+  // Nobody turns the tube twice.
+  claim if succeeds and move is :turn(_) {
+    not (old self).player(mover).has_turned and @player(mover).has_turned
+  }
+
+  claim if (old self).player(mover).has_turned { @player(mover).has_turned }
+
   outcome = @preview(move)
   edit player = if @to_move() == :first { @first } else { @second }
   player.score += outcome.points()
@@ -122,3 +164,6 @@ pub fn Game.choices(self) -> List<(Move, Outcome)> {
 
   choices
 }
+
+// A bead may go in any empty cell, so this means that the player to move is never stuck.
+pub proof fn there_is_always_room(game: Game) { claim game.board.beads.has(none) }
