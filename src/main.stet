@@ -1,5 +1,6 @@
-import ./mirrors
+import ./board { Board }
+import ./picture
 
 fn main() {
-  for cell in 0..mirrors.cell_count { Console.print(mirrors.cell_name(cell)) }
+  for line in picture.draw(Board {}, :plain) { Console.print(line) }
 }
