@@ -82,6 +82,13 @@ pub fn Game.to_move(self) -> Seat {
 
 pub fn Game.is_over(self) -> Bool { @second.turns_taken() == turns_each }
 
+pub fn Game.next_bead(self) -> Color {
+  require not @is_over()
+
+  player = @player(@to_move())
+  player.string[player.placed]
+}
+
 // The player with the higher score, or none if they're level.
 pub fn Game.leader(self) -> Seat? {
   if @first.score == @second.score { return none }
@@ -102,14 +109,13 @@ pub fn Game.preview(self, move: Move) -> Outcome {
   claim if succeeds { result.board.keeps_shapes_of(@board) }
 
   if @is_over() { fail Refusal.game_over }
-  player = @player(@to_move())
   board = match move {
     :place(cell) => {
       if @board.beads[cell] is not none { fail Refusal.cell_taken }
-      @board.with_bead(cell, player.string[player.placed])
+      @board.with_bead(cell, @next_bead())
     }
     :turn(side) => {
-      if player.has_turned { fail Refusal.already_turned }
+      if @player(@to_move()).has_turned { fail Refusal.already_turned }
       @board.tumbled(side)
     }
   }

@@ -1,6 +1,52 @@
-import ./board { Board }
-import ./picture
+// Reads the options, and passes lines between the terminal and the session.
+import cli
+import io
+import random
+import terminal
+import ./game { Game }
+import ./picture { Style }
+import ./session { Session }
 
-fn main() {
-  for line in picture.draw(Board {}, :plain) { Console.print(line) }
+type ColorChoice = auto | always | off
+
+// Beads Among Three Mirrors: a placement game inside a kaleidoscope.
+data Options {
+  deal: Int?,                  // play this numbered deal of the beads, not a random one
+  color: ColorChoice = :auto,  // whether to print in color
+}
+
+Options is cli.Cli { deal as "--deal N", color as "--color" }
+
+fn choose_style(choice: ColorChoice) -> Style {
+  match choice {
+    :auto => if terminal.palette(:output) is :plain | :no_color { :plain } else { :colored }
+    :always => :colored
+    :off => :plain
+  }
+}
+
+fn print_lines(lines: [Text]) {
+  for line in lines { Console.print(line) }
+}
+
+fn run(options: Options) {
+  deal = options.deal else Random.below(1_000_000)
+  var rng = random.new(deal)
+  var session = Session(Game.deal(edit rng), choose_style(options.color))
+  Console.print("Beads Among Three Mirrors, deal {deal}")
+  Console.print("Make rings of six and rows of five in one color. Reflections count.")
+  Console.print("Type a cell's name, such as e3, or help for the rules and commands.")
+  print_lines(session.start())
+
+  var input = io.stdin()
+  while not session.is_finished() {
+    line = input.read_line()
+    print_lines(session.respond(line?.utf8_lossy() else "quit"))
+  }
+}
+
+fn main() -> u8 {
+  options = cli.read<Options>("beads") catch e { return cli.report(e) }
+  run(options) catch e { return io.report(2, "beads: {e}") }
+  0
 }

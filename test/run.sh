@@ -2,5 +2,6 @@
 # Tries the built program, $PROGRAM.
 set -e
 
-"$PROGRAM" > out
-grep -q e5 out
+printf 'preview e5\ne5\nquit\n' | "$PROGRAM" --deal 1 > out
+grep -qF 'Preview of aqua on e5: 2 points' out
+grep -qF 'plays aqua on e5: 2 points' out

@@ -1,0 +1,44 @@
+// What a player can type.
+import ./game { Move }
+import ./mirrors { Side }
+
+pub type Command = play(Move) | preview(Move) | list_moves | look | help | quit
+
+// Returns none if the line isn't a command. Capitals and extra spaces don't matter.
+pub fn parse(line: Str) -> Command? {
+  lowered = line.lower_ascii()
+  words = lowered.words().list()
+  match words {
+    ["moves" | "m"] => :list_moves
+    [] | ["look"] => :look
+    ["help" | "rules" | "?"] => :help
+    ["quit" | "q" | "exit"] => :quit
+    ["preview" | "p", ..] => :preview(try parse_move(words[1..]))
+    else => :play(try parse_move(words))
+  }
+}
+
+fn parse_move(words: [Str]) -> Move? {
+  match words {
+    ["turn", side] => :turn(try Side.from_name(side))
+    [name] | ["place", name] => :place(try mirrors.cell_named(name))
+    else => none
+  }
+}
+
+// The move as a player would type it.
+pub fn spell(move: Move) -> Text {
+  match move {
+    :place(cell) => mirrors.cell_name(cell)
+    :turn(side) => "turn {side.name}"
+  }
+}
+
+test "every move reads back from its spelling" {
+  move = each(game.all_moves)
+  expect parse(spell(move)) == :play(move)
+  expect parse("preview {spell(move)}") == :preview(move)
+}
+
+expect parse("  Place\tA1 ") == :play(:place(0))
+expect parse(each("z9", "turn", "turn up", "preview", "a1 b1", "p p a1", "é1")) is none

@@ -1,0 +1,26 @@
+You each have 12 turns. On a turn, put the first bead of your string in an empty
+cell of the triangle, and the three mirrors repeat it across the picture.
+
+Complete a shape of one color and it's yours, whoever placed its other beads.
+
+    @@      A ring is six       A row is five beads in                    @@
+  @@  @@    beads around a      a zigzag, parallel to     @@  @@  @@      @@
+  @@  @@    point. It scores    any mirror. It scores       @@  @@      @@
+    @@      2 for each real     1 for each real bead.                   @@
+            bead in it.                                               @@
+
+Reflections count toward a shape, so one bead in a corner is a ring of 2 points,
+three along a mirror (c1 d1 e1) are a ring of 6, and e4 e5 is a row of 2.
+A shape and all its mirror copies score once. Shapes may share beads.
+
+Beads in a shape are set: ruby @@, aqua ##, gold $$.
+The others are loose:     ruby (), aqua [], gold <>.
+Once a game, in place of a bead, you may turn the tube. The loose beads fall
+straight toward the mirror that you choose, and you score any shapes they make.
+
+  e3             place your bead in that cell
+  turn left      turn the tube: left, right or bottom
+  preview e3     see a move's picture and points first (also: p e3, p turn left)
+  moves          list the moves that score now
+  look           show the picture again
+  quit           leave the game

@@ -1,0 +1,46 @@
+// These tests run the real main on a simulated machine.
+import server/scenarios { becomes_true, run_command, start_command }
+
+fn with_tool(scene: fn()) { scenarios.run(main, autostart: false, scene) }
+
+const first_24_cells = "a1 b1 c1 d1 e1 f1 g1 h1 i1 b2 c2 d2 e2 f2 g2 h2 c3 d3 e3 f3 g3 d4 e4 f4"
+
+test "two people play a game to its end" with scenarios {
+  with_tool(() => {
+    result = run_command("--deal 1", input: first_24_cells.replace(" ", "\n"))
+    expect result.exit_code == 0 and result.stderr == ""
+    expect result.stdout.lines().last() == "Player 2 wins, 39 to 23."
+  })
+}
+
+test "each line is answered before the next is read" with scenarios {
+  with_tool(() => {
+    process = start_command("--deal 1")
+    expect becomes_true(1s, () => process.stdout().ends_with("where does your aqua [] go?\n"))
+    process.type_text("e5\n")
+    expect becomes_true(1s, () => process.stdout().contains("ring e5 +2"))
+    process.type_text("quit\n")
+    expect process.wait_for_exit(1s) == 0
+  })
+}
+
+test "bytes that aren't text are refused, and the end of input ends the game" with scenarios {
+  with_tool(() => {
+    result = run_command("", input: [0xff, 0x1b, '\n'])
+    expect result.exit_code == 0 and result.stdout.contains("That isn't a cell or a command.")
+    expect result.stdout.ends_with("The game is left unfinished.\n")
+  })
+}
+
+test "a pipe gets color only if it's asked for" with scenarios {
+  with_tool(() => {
+    expect not run_command("").stdout.contains("\u{1b}")
+    expect run_command("--color always").stdout.contains("\u{1b}")
+  })
+}
+
+test "a wrong option exits with 2" with scenarios {
+  with_tool(() => {
+    expect run_command(each("--deal x", "--color red", "extra")).exit_code == 2
+  })
+}
