@@ -1,0 +1,62 @@
+import ./setup { at }
+
+fn random_position(edit rng: random.Rng, moves: Int) -> Game {
+  var game = Game.deal(edit rng)
+  for _ in 0..moves {
+    (move, _) = rng.choice(game.choices()) else panic("the game ended early")
+    _ = game.play(move)
+  }
+
+  game
+}
+
+// Looks at every line of play, with no pruning.
+fn plain_search(game: Game, depth: Int) -> Int {
+  if depth == 0 { return judge(game) }
+  values = game.choices().map(((move, _)) => -plain_search(after(game, move), depth - 1))
+  values.max() else judge(game)
+}
+
+test "pruning never changes a position's value" {
+  var rng = random.new(each(0..3))
+  game = random_position(edit rng, each(10, 15, 19, 22))
+  expect search(game, 3, -unbeatable, unbeatable) == plain_search(game, 3)
+}
+
+test "the chosen move is as good as any" {
+  var rng = random.new(each(0..3))
+  (level, moves) = each((Level.easy, 5), (Level.normal, 9), (Level.hard, 20), (Level.hard, 23))
+  game = random_position(edit rng, moves)
+  move = choose_move(game, level, edit rng)
+  expect -plain_search(after(game, move), level.depth - 1) == plain_search(game, level.depth)
+}
+
+test "it sees a ring that only the mirror completes" {
+  var game = Game([:ruby; 12], [:ruby; 12]), rng = random.new(each(0..5))
+  for name in ["c1", "d1"] { _ = game.play(:place(at(name))) }
+  expect choose_move(game, :easy, edit rng) == :place(at("e1"))
+}
+
+test "it turns the tube when that scores most" {
+  var game = Game([:ruby; 12], [:ruby; 12]), rng = random.new(each(0..5))
+  for name in ["c1", "d4", "e2"] { _ = game.play(:place(at(name))) }
+  expect choose_move(game, :easy, edit rng) == :turn(:bottom)
+}
+
+test "looking further ahead wins most games, from either seat" {
+  seat = each(Seat.all)
+  var wins = 0
+  for seed in 0..30 {
+    var rng = random.new(seed)
+    var game = Game.deal(edit rng)
+    while not game.is_over() {
+      _ = game.play(
+        choose_move(game, if game.to_move() == seat { :normal } else { :easy }, edit rng)
+      )
+    }
+
+    if game.leader() == seat { wins += 1 }
+  }
+
+  expect wins >= 20
+}
