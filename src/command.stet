@@ -2,7 +2,7 @@
 import ./game { Move }
 import ./mirrors { Side }
 
-pub type Command = play(Move) | preview(Move) | list_moves | look | help | quit
+pub type Command = play(Move) | preview(Move) | list_moves | hint | look | help | quit
 
 // Returns none if the line isn't a command. Capitals and extra spaces don't matter.
 pub fn parse(line: Str) -> Command? {
@@ -10,6 +10,7 @@ pub fn parse(line: Str) -> Command? {
   words = lowered.words().list()
   match words {
     ["moves" | "m"] => :list_moves
+    ["hint"] => :hint
     [] | ["look"] => :look
     ["help" | "rules" | "?"] => :help
     ["quit" | "q" | "exit"] => :quit

@@ -22,5 +22,6 @@ straight toward the mirror that you choose, and you score any shapes they make.
   turn left      turn the tube: left, right or bottom
   preview e3     see a move's picture and points first (also: p e3, p turn left)
   moves          list the moves that score now
+  hint           ask what the computer would play
   look           show the picture again
   quit           leave the game

@@ -3,19 +3,29 @@ import cli
 import io
 import random
 import terminal
+import ./computer { Level }
 import ./game { Game }
 import ./picture { Style }
-import ./session { Session }
+import ./session { Controller, Session, Setup }
 
 type ColorChoice = auto | always | off
 
 // Beads Among Three Mirrors: a placement game inside a kaleidoscope.
 data Options {
-  deal: Int?,                  // play this numbered deal of the beads, not a random one
-  color: ColorChoice = :auto,  // whether to print in color
+  first: Controller = :human,      // who moves first
+  second: Controller = :computer,  // who moves second
+  level: Level = :normal,          // how well the computer plays
+  deal: Int?,                      // play this numbered deal of the beads, not a random one
+  color: ColorChoice = :auto,      // whether to print in color
 }
 
-Options is cli.Cli { deal as "--deal N", color as "--color" }
+Options is cli.Cli {
+  first as "--first",
+  second as "--second",
+  level as "--level",
+  deal as "--deal N",
+  color as "--color"
+}
 
 fn choose_style(choice: ColorChoice) -> Style {
   match choice {
@@ -32,7 +42,16 @@ fn print_lines(lines: [Text]) {
 fn run(options: Options) {
   deal = options.deal else Random.below(1_000_000)
   var rng = random.new(deal)
-  var session = Session(Game.deal(edit rng), choose_style(options.color))
+  game = Game.deal(edit rng)
+  setup = Setup {
+    first: options.first,
+    second: options.second,
+    level: options.level,
+    style: choose_style(options.color),
+  }
+
+  var session = Session(game, setup, rng)
+
   Console.print("Beads Among Three Mirrors, deal {deal}")
   Console.print("Make rings of six and rows of five in one color. Reflections count.")
   Console.print("Type a cell's name, such as e3, or help for the rules and commands.")

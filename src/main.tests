@@ -7,9 +7,18 @@ const first_24_cells = "a1 b1 c1 d1 e1 f1 g1 h1 i1 b2 c2 d2 e2 f2 g2 h2 c3 d3 e3
 
 test "two people play a game to its end" with scenarios {
   with_tool(() => {
-    result = run_command("--deal 1", input: first_24_cells.replace(" ", "\n"))
+    result = run_command("--deal 1 --second human", input: first_24_cells.replace(" ", "\n"))
     expect result.exit_code == 0 and result.stderr == ""
     expect result.stdout.lines().last() == "Player 2 wins, 39 to 23."
+  })
+}
+
+test "the computer can play both sides, and a deal always plays out the same" with scenarios {
+  with_tool(() => {
+    result = run_command("--first computer --deal 7")
+    expect result.exit_code == 0 and result.stdout.count(" plays ") == 24
+    expect result.stdout.count("/\\") == 24 and not result.stdout.contains("where does")
+    expect run_command("--first computer --deal 7") == result
   })
 }
 

@@ -1,10 +1,21 @@
 // A game as its players see it. It takes the lines that they type, and returns the lines to print.
+import random
 import ./command
+import ./computer { Level }
 import ./game { Game, Move, Outcome, Refusal, Seat }
 import ./mirrors
 import ./picture { Style }
 
-pub type Session { pub readonly game: Game, style: Style, has_quit: Bool = false }
+pub type Controller = human | computer
+
+pub data Setup { first: Controller, second: Controller, level: Level, style: Style }
+
+pub type Session {
+  pub readonly game: Game,
+  setup: Setup,
+  rng: random.Rng,  // This breaks the computer's ties.
+  has_quit: Bool = false,
+}
 
 const help_text: Str = embed "help.txt"
 
@@ -15,11 +26,18 @@ table explain(refusal: Refusal) -> Str {
   :nothing_tumbles => "No loose bead would fall that way."
 }
 
-pub fn Session.new(game: Game, style: Style) -> Session { Session { game, style } }
+pub fn Session.new(game: Game, setup: Setup, rng: random.Rng) -> Session {
+  Session { game, setup, rng }
+}
 
 pub fn Session.is_finished(self) -> Bool { @has_quit or @game.is_over() }
 
-pub fn Session.start(self) -> List<Text> { @show([]) + [@prompt()] }
+// Plays until a person has to move. If nobody does, that's the whole game.
+pub fn Session.start(edit self) -> List<Text> {
+  var lines = @advance([])
+  if not @is_finished() { lines.push(@prompt()) }
+  lines
+}
 
 pub fn Session.respond(edit self, line: Str) -> List<Text> {
   var lines = @obey(line) catch refusal { [copy explain(refusal)] }
@@ -32,10 +50,11 @@ fn Session.obey(edit self, line: Str) -> List<Text> {
   match typed {
     :play(move) => {
       news = @play(move)
-      @show(news)
+      @advance(news)
     }
     :preview(move) => @preview(move)
     :list_moves => @list_moves()
+    :hint => @hint()
     :look => @show([])
     :help => help_text.lines().map(text => copy text)
     :quit => {
@@ -43,6 +62,30 @@ fn Session.obey(edit self, line: Str) -> List<Text> {
       ["The game is left unfinished."]
     }
   }
+}
+
+// Lets the computer make any moves that are due. The picture is shown once for a person's move and
+// the reply to it, so that the news of both is next to the prompt.
+fn Session.advance(edit self, take news: List<Text>) -> List<Text> {
+  var lines = List<Text>(), unshown = news
+  while @is_computers_turn() {
+    move = computer.choose_move(@game, @setup.level, edit @rng)
+    unshown.append(@play(move) catch _ { panic("the computer chooses a move that's allowed") })
+    if @is_computers_turn() { lines.append(@show(replace(edit unshown, []))) }
+  }
+
+  lines + @show(unshown)
+}
+
+fn Session.controller(self, seat: Seat) -> Controller {
+  match seat {
+    :first => @setup.first
+    :second => @setup.second
+  }
+}
+
+fn Session.is_computers_turn(self) -> Bool {
+  not @game.is_over() and @controller(@game.to_move()) == :computer
 }
 
 // Makes the move, and returns the news of it.
@@ -55,7 +98,7 @@ fn Session.play(edit self, move: Move) -> List<Text> {
 
 fn Session.preview(self, move: Move) -> List<Text> {
   outcome = @game.preview(move)
-  picture.draw(outcome.board, @style) + report("Preview of {describe(@game, move)}", outcome)
+  picture.draw(outcome.board, @setup.style) + report("Preview of {describe(@game, move)}", outcome)
 }
 
 fn Session.list_moves(self) -> List<Text> {
@@ -67,6 +110,15 @@ fn Session.list_moves(self) -> List<Text> {
   }
 
   lines + ["Any other move scores nothing."]
+}
+
+fn Session.hint(self) -> List<Text> {
+  if @game.is_over() { fail Refusal.game_over }
+
+  // Using a copy keeps a hint from changing how the computer plays afterward.
+  var rng = copy @rng
+  move = computer.choose_move(@game, :hard, edit rng)
+  report("Try {command.spell(move)}", @game.preview(move))
 }
 
 fn describe(game: Game, move: Move) -> Text {
@@ -88,14 +140,21 @@ fn report(heading: Str, outcome: Outcome) -> List<Text> {
 
 fn Session.show(self, news: [Text]) -> List<Text> {
   var lines: List<Text> = [""]
-  lines.append(picture.draw(@game.board, @style))
+  lines.append(picture.draw(@game.board, @setup.style))
   lines.extend(news)
   for seat in Seat.all { lines.push(@standing(seat)) }
   if @game.is_over() { lines.push(@verdict()) }
   lines
 }
 
-fn Session.name(self, seat: Seat) -> Text { "Player {Int(seat) + 1}" }
+fn Session.name(self, seat: Seat) -> Text {
+  kind = match @controller(seat) {
+    :human => "Player"
+    :computer => "Computer"
+  }
+
+  if @setup.first == @setup.second { "{kind} {Int(seat) + 1}" } else { kind }
+}
 
 // A player's score, and the beads that they have yet to place, with the next one first.
 fn Session.standing(self, seat: Seat) -> Text {
@@ -103,7 +162,7 @@ fn Session.standing(self, seat: Seat) -> Text {
   score = "{@name(seat).pad_end(10)} {"{player.score}".pad_start(3)}"
   if @game.is_over() { return score }
   tube = if player.has_turned { "tube turned" } else { "tube ready " }
-  beads = player.string[player.placed..].map(color => @style.bead(color, false))
+  beads = player.string[player.placed..].map(color => @setup.style.bead(color, false))
   "{score}   {tube}   {beads.join(" ")}".trim_end()
 }
 
@@ -116,5 +175,5 @@ fn Session.prompt(self) -> Text {
   seat = @game.to_move()
   turn = "turn {@game.player(seat).turns_taken() + 1} of {game.turns_each}"
   color = @game.next_bead()
-  "{@name(seat)}, {turn}: where does your {color.name} {@style.bead(color, false)} go?"
+  "{@name(seat)}, {turn}: where does your {color.name} {@setup.style.bead(color, false)} go?"
 }

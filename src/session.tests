@@ -1,7 +1,11 @@
-import random
+fn dealt(seed: Int, first: Controller, second: Controller) -> Session {
+  var rng = random.new(seed)
+  game = Game.deal(edit rng)
+  Session(game, Setup { first, second, level: :normal, style: :plain }, rng)
+}
 
 fn all_ruby() -> Session {
-  Session(Game([:ruby; game.turns_each], [:ruby; game.turns_each]), :plain)
+  Session { ..dealt(0, :human, :human), game: Game([:ruby; 12], [:ruby; 12]) }
 }
 
 fn after_typing(lines: [Str]) -> Session {
@@ -58,8 +62,8 @@ fn printed_points(lines: [Text]) -> Int {
 }
 
 test "a printed preview has the picture and the points of the move itself" {
-  var rng = random.new(each(0..30))
-  var session = Session(Game.deal(edit rng), :plain)
+  seed = each(0..30)
+  var rng = random.new(seed), session = dealt(seed, :human, :human)
   while rng.choice(session.game.choices()) is some((move, _)) {
     before = copy session.game
     previewed = session.respond("preview {command.spell(move)}")
@@ -72,6 +76,36 @@ test "a printed preview has the picture and the points of the move itself" {
   }
 
   expect session.is_finished()
+}
+
+test "the computer answers a move, and both are reported under one picture" {
+  var session = dealt(1, :human, :computer)
+  lines = session.respond("e3")
+  expect lines[picture_height + 1] == "Player plays aqua on e3: 0 points"
+  expect lines[picture_height + 2].starts_with("Computer plays aqua on ")
+  expect lines.last() == "Player, turn 2 of 12: where does your ruby () go?"
+}
+
+test "the computer can open the game" {
+  var session = dealt(1, :computer, :human)
+  expect session.start()[picture_height + 1].starts_with("Computer plays ")
+  expect session.game.to_move() == :second
+}
+
+test "a hint names a move that's allowed, and changes nothing" {
+  var session = dealt(each(0..3), :human, :human)
+  for _ in 0..19 {
+    _ = session.respond(command.spell(session.game.choices()[0].0))
+  }
+
+  before = copy session
+  (heading, _) = session.respond("hint")[0].cut(':')
+  expect session.game == before.game
+  var untouched = copy before.rng
+  expect session.rng.next() == untouched.next()
+
+  _ = session.respond(heading.trim_prefix("Try "))
+  expect session.game.to_move() == :first
 }
 
 expect help_text.lines().all(line => line.size <= 80)
