@@ -16,3 +16,15 @@ SPEC.md is a short brief, so these were decided here. The owner may want them ot
 4. I can turn the tube only once, and a tumble loses no bead, makes none, and moves no set bead.
 5. A move that's refused costs me nothing.
 6. Until the game is over I always have a move, and we both get the same number of turns.
+
+## Other rules
+- A turn of the tube that would move no bead is refused, so it can't be used to pass.
+- A player who turns the tube ends the game with one bead unplaced.
+- Shapes may overlap, and each scores. Six in a line are two rows.
+- A tumble scores only the shapes that stand once every bead has landed.
+- Equal scores are a draw.
+- The computer looks 1, 2 or 6 moves ahead, by level. It sees only what a person sees.
+- A hint is the hard computer's move, whatever the level, and doesn't affect the game.
+- The same deal, options and moves always give the same game.
+- An empty line shows the picture again. The end of input is the same as `quit`, and exits with 0.
+- Color is used only on a terminal, and not if NO_COLOR is set, unless `--color` says otherwise.
