@@ -68,8 +68,6 @@ pub fn Board.tumbled(self, side: Side) -> Board {
     invariant keeps_set_beads(self, board)
 
     for start, cell in lane {
-      invariant keeps_set_beads(self, board)
-
       if @beads[cell] is none or @is_set(cell) { continue }
       var height = start
       while height > 0 and board.beads[lane[height - 1]] is none {
