@@ -135,6 +135,7 @@ pub fn Game.play(edit self, move: Move) -> Outcome {
       and @player(mover.other()) == (old self).player(mover.other())
   }
 
+  claim if succeeds { result == (old self).preview(move) }
   claim if fails { self == old self }
   claim if succeeds { @to_move() == mover.other() }
 
