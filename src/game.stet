@@ -80,7 +80,11 @@ pub fn Game.to_move(self) -> Seat {
   if @first.turns_taken() == @second.turns_taken() { :first } else { :second }
 }
 
-pub fn Game.is_over(self) -> Bool { @second.turns_taken() == turns_each }
+pub fn Game.is_over(self) -> Bool {
+  claim result == (@first.turns_taken() == 12 and @second.turns_taken() == 12)
+
+  @second.turns_taken() == turns_each
+}
 
 pub fn Game.next_bead(self) -> Color {
   require not @is_over()
@@ -91,6 +95,11 @@ pub fn Game.next_bead(self) -> Color {
 
 // The player with the higher score, or none if they're level.
 pub fn Game.leader(self) -> Seat? {
+  // Nobody leads without being ahead, and whoever is ahead leads.
+  claim every seat: Seat {
+    (result == seat) == (@player(seat).score > @player(seat.other()).score)
+  }
+
   if @first.score == @second.score { return none }
   if @first.score > @second.score { :first } else { :second }
 }

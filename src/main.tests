@@ -7,9 +7,17 @@ const first_24_cells = "a1 b1 c1 d1 e1 f1 g1 h1 i1 b2 c2 d2 e2 f2 g2 h2 c3 d3 e3
 
 test "two people play a game to its end" with scenarios {
   with_tool(() => {
-    result = run_command("--deal 1 --second human", input: first_24_cells.replace(" ", "\n"))
+    (deal, first_score, second_score, verdict) = each(
+      (1, 23, 39, "Player 2 wins, 39 to 23."),
+      (3, 20, 19, "Player 1 wins, 20 to 19."),
+      (45, 17, 17, "It's a draw, at 17 each."),
+    )
+
+    result = run_command("--deal {deal} --second human", input: first_24_cells.replace(" ", "\n"))
     expect result.exit_code == 0 and result.stderr == ""
-    expect result.stdout.lines().last() == "Player 2 wins, 39 to 23."
+    expect result.stdout.ends_with(
+      "\nPlayer 1    {first_score}\nPlayer 2    {second_score}\n{verdict}\n"
+    )
   })
 }
 
