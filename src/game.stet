@@ -59,6 +59,13 @@ pub fn Player.turns_taken(self) -> Int {
 pub fn Outcome.points(self) -> Int { @shapes.sum(shape => shape.points()) }
 
 pub fn Game.new(first: [Color; turns_each], second: [Color; turns_each]) -> Game {
+  // The triangle starts empty, and both players start level, with a whole string and the tube.
+  claim result.board.beads.all(bead => bead is none) and result.to_move() == :first
+  claim result.first.string == first and result.second.string == second
+  claim every seat: Seat {
+    result.player(seat).score == 0 and result.player(seat).turns_taken() == 0
+  }
+
   Game { board: Board {}, first: Player { string: first }, second: Player { string: second } }
 }
 
@@ -113,6 +120,17 @@ pub fn Game.preview(self, move: Move) -> Outcome {
       :turn(side) => @player(@to_move()).has_turned or @board.tumbled(side) == @board
     })
 
+  // A placement puts the mover's next bead in the named cell, and leaves every other cell alone.
+  spec mover = @player(@to_move())
+  claim if succeeds and move is :place(named) {
+    every cell in 0..cell_count {
+      result.board.beads[cell]
+        == if cell == named { mover.string[mover.placed] } else { @board.beads[cell] }
+    }
+  }
+
+  claim if succeeds and move is :turn(side) { result.board == @board.tumbled(side) }
+
   // A move earns what it adds to the picture, and breaks no shape.
   claim if succeeds { result.points() == result.board.worth() - @board.worth() }
   claim if succeeds { result.board.keeps_shapes_of(@board) }
@@ -147,6 +165,18 @@ pub fn Game.play(edit self, move: Move) -> Outcome {
   claim if succeeds { result == (old self).preview(move) }
   claim if fails { self == old self }
   claim if succeeds { @to_move() == mover.other() }
+
+  // A placement uses up one bead and not the tube, a tumble uses no bead, and no string is changed.
+  claim if succeeds {
+    spec was = (old self).player(mover)
+    match move {
+      :place(_) =>
+        @player(mover).placed == was.placed + 1 and @player(mover).has_turned == was.has_turned
+      :turn(_) => @player(mover).placed == was.placed
+    }
+  }
+
+  claim @first.string == old @first.string and @second.string == old @second.string
 
   // Nobody turns the tube twice.
   claim if succeeds and move is :turn(_) {
