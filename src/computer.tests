@@ -1,3 +1,4 @@
+import ./mirrors { Side }
 import ./setup { at }
 
 fn random_position(edit rng: random.Rng, moves: Int) -> Game {
@@ -39,8 +40,9 @@ test "it sees a ring that only the mirror completes" {
 
 test "it turns the tube when that scores most" {
   var game = Game([:ruby; 12], [:ruby; 12]), rng = random.new(each(0..5))
-  for name in ["c1", "d4", "e2"] { _ = game.play(:place(at(name))) }
-  expect choose_move(game, :easy, edit rng) == :turn(:bottom)
+  (side, names) = each((Side.bottom, "c1 d4 e2"), (Side.left, "b2 g1 e2"), (Side.right, "h2 c1 e2"))
+  for name in names.words() { _ = game.play(:place(at(name))) }
+  expect choose_move(game, :easy, edit rng) == :turn(side)
 }
 
 test "looking further ahead wins most games, from either seat" {

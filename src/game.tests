@@ -44,6 +44,16 @@ test "a refused move says why, and changes nothing" {
   expect game == before
 }
 
+test "the choices are each empty cell and each turn of the tube that moves a bead, once each" {
+  var game = all_ruby()
+  expect game.choices().map(((move, _)) => move) == List.filled_by(25, cell => Move.place(cell))
+
+  place_all(edit game, "e3")
+  placements = List.filled_by(25, cell => Move.place(cell)).filter(move => move != :place(at("e3")))
+  expect game.choices().map(((move, _)) => move)
+    == placements + [:turn(:bottom), :turn(:left), :turn(:right)]
+}
+
 test "both strings hold the same beads" (seed: u32) {
   var rng = random.new(seed)
   game = Game.deal(edit rng)
