@@ -6,8 +6,14 @@ pub type Color = ruby | aqua | gold
 
 pub data Board { beads: [Color?; cell_count] = [none; cell_count] }
 
+spec fn Board.is_all(self, color: Color, cells: [Cell]) -> Bool {
+  every cell in cells { @beads[cell] == color }
+}
+
 // A shape is complete when all of its cells hold beads of one color.
 pub fn Board.completes(self, shape: Shape) -> Bool {
+  claim result == (shape.cells.size > 0 and any color: Color { @is_all(color, shape.cells) })
+
   first = shape.cells.first() else return false
   color = @beads[first] else return false
   shape.cells.all(cell => @beads[cell] == color)
@@ -15,7 +21,9 @@ pub fn Board.completes(self, shape: Shape) -> Bool {
 
 // A bead is set if it's part of a complete shape. The others are loose.
 pub fn Board.is_set(self, cell: Cell) -> Bool {
-  claim if result { @beads[cell] is not none }
+  claim result
+    == (@beads[cell] is some(color)
+      and any shape in shapes.all { shape.cells.has(cell) and @is_all(color, shape.cells) })
 
   shapes.all.any(shape => @completes(shape) and shape.cells.has(cell))
 }
@@ -35,6 +43,14 @@ pub spec fn Board.keeps_shapes_of(self, before: Board) -> Bool {
 pub fn Board.shapes_since(self, before: Board) -> List<Shape> {
   claim if @keeps_shapes_of(before) {
     result.sum(shape => shape.points()) == @worth() - before.worth()
+  }
+
+  claim every shape in result {
+    shapes.all.has(shape) and @completes(shape) and not before.completes(shape)
+  }
+
+  claim every shape in shapes.all {
+    if @completes(shape) and not before.completes(shape) { result.has(shape) }
   }
 
   shapes.all.filter(shape => @completes(shape) and not before.completes(shape))

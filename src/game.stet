@@ -135,6 +135,15 @@ pub fn Game.preview(self, move: Move) -> Outcome {
   claim if succeeds { result.points() == result.board.worth() - @board.worth() }
   claim if succeeds { result.board.keeps_shapes_of(@board) }
 
+  // It names the shapes that it completes, and never one that was complete, and so paid for,
+  // before.
+  claim if succeeds {
+    every shape: Shape {
+      result.shapes.has(shape)
+        == (shapes.all.has(shape) and result.board.completes(shape) and not @board.completes(shape))
+    }
+  }
+
   if @is_over() { fail Refusal.game_over }
   board = match move {
     :place(cell) => {
@@ -164,6 +173,10 @@ pub fn Game.play(edit self, move: Move) -> Outcome {
 
   claim if succeeds { result == (old self).preview(move) }
   claim if fails { self == old self }
+
+  // Nobody ever loses a point.
+  claim @first.score >= old @first.score and @second.score >= old @second.score
+
   claim if succeeds { @to_move() == mover.other() }
 
   // A placement uses up one bead and not the tube, a tumble uses no bead, and no string is changed.

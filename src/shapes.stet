@@ -12,7 +12,11 @@ pub table Kind | spot_count: Int | points_per_bead: Int {
 pub data Shape { kind: Kind, cells: List<Cell> } where cells.size <= 6
 
 // A shape that the mirrors help with takes fewer real beads, so it's worth less.
-pub fn Shape.points(self) -> Int { @kind.points_per_bead * @cells.size }
+pub fn Shape.points(self) -> Int {
+  claim result == if @kind == :ring { 2 * @cells.size } else { @cells.size }
+
+  @kind.points_per_bead * @cells.size
+}
 
 pub const all: List<Shape> = list_shapes()
 
