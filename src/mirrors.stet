@@ -1,5 +1,6 @@
 // The geometry of the kaleidoscope. The plane is tiled with small triangles, called spots. The 25
 // that lie between the three mirrors are the cells, and every other spot shows one of them.
+import ./paper
 
 // How many strips of spots lie between a mirror and the opposite corner.
 pub const side_length = 5
@@ -40,6 +41,9 @@ pub fn Spot.neighbor(self, side: Side) -> Spot {
 pub fn Spot.reflected(self, side: Side) -> Spot {
   // The image is as far behind the mirror as the spot is in front of it.
   claim result.distance(side) == -1 - @distance(side)
+
+  // It's where a real mirror would put it.
+  claim paper.is_image(paper.center(result), paper.center(self), side)
 
   strips = @distance(side)
   shift = if @points_up() { strips } else { strips + 1 }

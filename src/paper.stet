@@ -1,0 +1,34 @@
+// The picture as it would be measured on paper. The game never uses this: it's what the game's own
+// geometry is checked against, so it mustn't share that geometry's shortcuts.
+import ./mirrors { Side, Spot }
+
+// A spot's edge is 2 long. `thirds` is the height in thirds of a strip, which keeps it whole.
+pub data Point { x: Int, thirds: Int }
+
+pub fn center(spot: Spot) -> Point {
+  is_upright = (spot.x + spot.y) % 2 == 0
+  Point { x: spot.x, thirds: 3 * spot.y + (if is_upright { 1 } else { 2 }) }
+}
+
+// Three times the square of the distance between two points.
+pub fn Point.gap(self, other: Point) -> Int {
+  across = @x - other.x
+  up = @thirds - other.thirds
+  3 * across * across + up * up
+}
+
+const left_corner = Point { x: -5, thirds: 0 }
+const right_corner = Point { x: 5, thirds: 0 }
+const top_corner = Point { x: 0, thirds: 15 }
+
+table ends_of(mirror: Side) -> (Point, Point) {
+  :bottom => (left_corner, right_corner)
+  :left   => (left_corner, top_corner)
+  :right  => (right_corner, top_corner)
+}
+
+// A point's image is the only other point that's as far as it is from each end of the mirror.
+pub spec fn is_image(image: Point, point: Point, mirror: Side) -> Bool {
+  (start, end) = ends_of(mirror)
+  image != point and image.gap(start) == point.gap(start) and image.gap(end) == point.gap(end)
+}
