@@ -7,6 +7,7 @@
 //    /d4  f4\
 import ./board { Board, Color }
 import ./mirrors { Side, Spot }
+import ./paper
 
 pub type Style = plain | colored
 
@@ -91,13 +92,15 @@ fn is_mirror(spot: Spot, side: Side) -> Bool { spot.is_real() != spot.neighbor(s
 
 const is_view_mirrored: Bool = check_view()
 
-// A real spot shows its own cell, and any spot shows what its image in each mirror shows.
+// A real spot shows its own cell, and any spot shows what its image in each mirror shows. That's
+// the cell that it's a reflection of, even if the light from there leaves the view on its way.
 fn check_view() -> Bool {
   for y in lowest_strip..=highest_strip {
     for x in -half_width..=half_width {
       spot = Spot { x, y }
       if spot.is_real() and mirrors.cell_spots[spot.cell()] != spot { return false }
       if Side.all.any(side => spot.reflected(side).cell() != spot.cell()) { return false }
+      if paper.traced_back([spot], 0) != [mirrors.cell_spots[spot.cell()]] { return false }
     }
   }
 
