@@ -53,3 +53,52 @@ pub fn traced_back(spots: [Spot], leader: Size) -> List<Spot> {
 
   traced
 }
+
+// One ring or row, as it's seen in the picture.
+pub data Figure { is_ring: Bool, spots: List<Spot> }
+
+// The rings and rows of a patch that reaches past the view on every side.
+pub fn figures() -> List<Figure> {
+  var found = List<Figure>()
+  for y in -4..=8 {
+    for x in -20..=20 {
+      // A ring is the spots that touch a point where edges meet.
+      if (x + y) % 2 != 0 {
+        found.push(Figure { is_ring: true, spots: spots_near(Point { x, thirds: 3 * y }, 4) })
+      }
+
+      // A row is a spot, and the next two each way in one of its three strips.
+      middle = Spot { x, y }
+      near = spots_near(center(middle), 12)
+      for side in Side.all {
+        spots = near.filter(spot => strip_of(spot, side) == strip_of(middle, side))
+        found.push(Figure { is_ring: false, spots })
+      }
+    }
+  }
+
+  found
+}
+
+// `max_gap` is at most 12, which is the length of an edge.
+fn spots_near(point: Point, max_gap: Int) -> List<Spot> {
+  var spots = List<Spot>()
+  strip = point.thirds.floor_div(3)
+  for y in (strip - 1)..=(strip + 1) {
+    for x in (point.x - 2)..=(point.x + 2) {
+      if center(Spot { x, y }).gap(point) <= max_gap { spots.push(Spot { x, y }) }
+    }
+  }
+
+  spots
+}
+
+// The same for all of a figure's mirror copies, and for no other figure. It's the first, in a fixed
+// order, of the copies that have a spot in the triangle.
+pub fn Figure.family(self) -> List<(Int, Int)> {
+  copies = List.filled_by(@spots.size, leader => {
+    traced_back(@spots, leader).map(spot => (spot.x, spot.y)).sorted()
+  })
+
+  copies.min() else panic("a figure has spots")
+}

@@ -1,6 +1,7 @@
 // The rings and rows of the reflected picture. All the mirror copies of a shape are made of the
 // same real beads, so a shape is kept as its cells, and is listed once however often it's seen.
 import ./mirrors { Cell, Side, Spot }
+import ./paper
 
 // A ring is the six spots around a point, and a row is five spots along a strip.
 pub table Kind | spot_count: Int | points_per_bead: Int {
@@ -54,3 +55,24 @@ fn trace_shape(kind: Kind, start: Spot, first: Side, second: Side) -> Shape {
 }
 
 pub fn Shape.name(self) -> Text { "{@kind.name} {@cells.map(mirrors.cell_name).join(" ")}" }
+
+const is_list_exact: Bool = check_list()
+
+// Each family of mirror copies on paper is one entry of `all`, which has the cells that every copy
+// shows, and `all` has no other entry.
+fn check_list() -> Bool {
+  var by_family = Map<List<(Int, Int)>, Shape>()
+  for figure in paper.figures() {
+    if figure.spots.size != (if figure.is_ring { 6 } else { 5 }) { return false }
+    cells = Set.of(figure.spots.map(spot => spot.cell())).keys().sorted()
+    shape = Shape { kind: if figure.is_ring { :ring } else { :row }, cells }
+    if by_family.get_or_insert(figure.family(), shape) != shape { return false }
+  }
+
+  seen = by_family.values()
+  seen.size == all.size
+    and seen.all(shape => seen.count(other => other == shape) == 1 and all.has(shape))
+}
+
+// The claims on scoring add up `all`, so this is what ties them to the picture.
+pub proof fn each_family_of_copies_is_listed_once() { claim is_list_exact }
