@@ -1,3 +1,6 @@
+import random
+import ./mirrors { Spot }
+import ./paper
 import ./setup { at, board_with }
 
 fn scored(before: Board, name: Str, color: Color) -> Text {
@@ -49,4 +52,63 @@ test "after a tumble, no loose bead has a gap below it" (board: Board, side: Sid
       expect after.beads[lane[height - 1]] is not none
     }
   }
+}
+
+// Grows steadily along the mirror, and is the same on any line that meets it at a right angle.
+fn position_along(spot: Spot, mirror: Side) -> Int {
+  (start, end) = paper.ends_of(mirror)
+  paper.center(spot).gap(start) - paper.center(spot).gap(end)
+}
+
+// The cell that a bead would fall into next: one strip nearer the mirror, and no further along it.
+fn cell_below(cell: Cell, side: Side) -> Cell? {
+  from = mirrors.cell_spots[cell]
+  below = try mirrors.cell_spots.find_where(spot => {
+    is_nearer = paper.strip_of(spot, side) == paper.strip_of(from, side) - 1
+    is_nearer and position_along(spot, side) == position_along(from, side)
+  })
+
+  below
+}
+
+// A slow model, with no lanes. Any loose bead with a gap below it drops a step, until none can.
+fn slowly_tumbled(before: Board, side: Side) -> Board {
+  belows = List.filled_by(cell_count, cell => cell_below(cell, side))
+  loose = List.filled_by(cell_count, cell => cell).filter(cell => not before.is_set(cell))
+  var board = before
+  loop {
+    unmoved = copy board
+    for cell in loose {
+      below = belows[cell] else continue
+      if board.beads[below] is none { board.beads.swap(cell, below) }
+    }
+
+    if board == unmoved { return board }
+  }
+}
+
+test "a tumble lands each bead where a slow fall would" (board: Board, side: Side) {
+  expect board.tumbled(side) == slowly_tumbled(board, side)
+}
+
+test "a tumble matches a slow fall however full the triangle is" {
+  side = each(Side.all)
+  var rng = random.new(each(0..4)), board = Board {}
+  var cells = List.filled_by(cell_count, cell => cell)
+  rng.shuffle(edit cells)
+  for cell in cells {
+    // Most beads are ruby, so that many of them are set.
+    board = board.with_bead(cell, if rng.chance(0.6) { :ruby } else { Color.all[rng.below(3)] })
+    expect board.tumbled(side) == slowly_tumbled(board, side)
+  }
+}
+
+test "a lone bead falls from any cell to the mirror, unless it's set in a corner" {
+  (side, cell) = (each(Side.all), each(0..cell_count))
+  board = Board {}.with_bead(cell, :gold)
+  expect board.tumbled(side) == slowly_tumbled(board, side)
+
+  landed = board.tumbled(side).beads.find(:gold) else panic("the bead was lost")
+  is_corner = ["a1", "i1", "e5"].has(mirrors.cell_name(cell))
+  expect if is_corner { landed == cell } else { mirrors.cell_spots[landed].distance(side) == 0 }
 }

@@ -22,7 +22,7 @@ const right_corner = Point { x: 5, thirds: 0 }
 const top_corner = Point { x: 0, thirds: 15 }
 
 // The triangle is on your left as you go from a mirror's first end to its second.
-table ends_of(mirror: Side) -> (Point, Point) {
+pub table ends_of(mirror: Side) -> (Point, Point) {
   :bottom => (left_corner, right_corner)
   :left   => (top_corner, left_corner)
   :right  => (right_corner, top_corner)
