@@ -1,3 +1,6 @@
+import ./board { Color }
+import ./shapes
+
 fn dealt(seed: Int, first: Controller, second: Controller) -> Session {
   var rng = random.new(seed)
   game = Game.deal(edit rng)
@@ -33,6 +36,26 @@ test "moves lists what scores, best first" {
   var session = after_typing(["c1", "d1", "e5", "i1"])
   expect session.respond("moves").filter(line => line.contains(" points"))
     == ["e1: 6 points", "a1: 2 points", "h1: 2 points", "e4: 2 points"]
+}
+
+test "moves lists a turn of the tube that scores" {
+  (names, line, shape) = each(
+    ("c1 d4 e2", "turn bottom: 6 points", "  ring c1 d1 e1 +6"),
+    ("b2 g1 e2", "turn left: 6 points", "  ring b2 c2 c3 +6"),
+    ("h2 c1 e2", "turn right: 6 points", "  ring g2 h2 g3 +6"),
+  )
+
+  var session = after_typing(names.words().list())
+  expect session.respond("moves")[..2] == [line, shape]
+}
+
+test "moves says so if nothing scores" {
+  var second: [Color; 12] = [:gold; 12]
+  second[0] = :aqua
+  var session = Session { ..all_ruby(), game: Game([:ruby; 12], second) }
+  for name in ["a1", "i1", "e5"] { _ = session.respond(name) }
+  expect session.respond("moves")
+    == ["No move scores right now.", "Player 2, turn 2 of 12: where does your gold <> go?"]
 }
 
 test "a line that isn't an allowed move leaves the game as it was" {
@@ -76,6 +99,80 @@ test "a printed preview has the picture and the points of the move itself" {
   }
 
   expect session.is_finished()
+}
+
+// A line such as "e1: 6 points", and the shapes that are printed under it.
+data Report { heading: Text, points: Int, shapes: List<Text> }
+
+fn read_reports(lines: [Text]) -> List<Report> {
+  var reports = List<Report>()
+  for line in lines {
+    if line.ends_with(" points") {
+      reports.push(Report { heading: line.cut(':').0, points: printed_points([line]), shapes: [] })
+    } else if line.contains(" +") {
+      reports[reports.size - 1].shapes.append(line.split(',').map(shape => copy shape.trim()))
+    }
+  }
+
+  reports
+}
+
+// Works the report out from the games before and after the move, and not from its outcome.
+fn true_report(heading: Str, before: Game, after: Game) -> Report {
+  seat = before.to_move()
+  made =
+    shapes.all.filter(shape => after.board.completes(shape) and not before.board.completes(shape))
+  points = after.player(seat).score - before.player(seat).score
+  Report { heading, points, shapes: made.map(shape => "{shape.name()} +{shape.points()}") }
+}
+
+// Every move that's accepted, and the game after it. This doesn't rely on `choices` or `all_moves`.
+fn try_every_move(before: Game) -> List<(Text, Game)> {
+  cells = List.filled_by(25, cell => mirrors.cell_name(cell))
+  (cells + ["turn bottom", "turn left", "turn right"]).filter_map(line => {
+    :play(move) = command.parse(line) else panic("{line} isn't a move")
+    var after = before
+    _ = after.play(move) catch _ { return none }
+    (copy line, after)
+  })
+}
+
+test "moves, a preview and a move each print all the shapes, which add up to the points" {
+  var most_shapes = 0, scoring_tumbles = 0
+  for seed in 0..8 {
+    var rng = random.new(seed)
+    var session = if seed < 2 { all_ruby() } else { dealt(seed, :human, :human) }
+    while rng.choice(try_every_move(session.game)) is some((line, after)) {
+      before = copy session.game
+      scoring = try_every_move(before)
+        .map(((typed, next)) => true_report(typed, before, next))
+        .filter(expected => expected.points > 0)
+
+      expect read_reports(session.respond("moves"))
+        == scoring.sorted_by(expected => -expected.points)
+      scoring_tumbles += scoring.count(expected => expected.heading.starts_with("turn"))
+
+      action = match line.strip_prefix("turn ") {
+        some(side) => "a tumble to the {side}"
+        none => "{before.next_bead().name} on {line}"
+      }
+
+      expect read_reports(session.respond("preview {line}"))
+        == [true_report("Preview of {action}", before, after)]
+
+      played = read_reports(session.respond(line))
+      expect played
+        == [true_report("Player {Int(before.to_move()) + 1} plays {action}", before, after)]
+      expect played[0].shapes.sum(
+        shape => shape.cut('+').1?.to_int() else panic("no points in {shape}")
+      ) == played[0].points
+
+      most_shapes = max(most_shapes, played[0].shapes.size)
+    }
+  }
+
+  // These games have to reach the cases that matter, such as a report of three lines.
+  expect most_shapes > 6 and scoring_tumbles > 0
 }
 
 test "the computer answers a move, and both are reported under one picture" {
