@@ -41,5 +41,14 @@ test "every move reads back from its spelling" {
   expect parse("preview {spell(move)}") == :preview(move)
 }
 
+test parse {
+  "m"           => :list_moves
+  "rules"       => :help
+  "?"           => :help
+  "q"           => :quit
+  "exit"        => :quit
+  "p turn left" => :preview(:turn(:left))
+}
+
 expect parse("  Place\tA1 ") == :play(:place(0))
 expect parse(each("z9", "turn", "turn up", "preview", "a1 b1", "p p a1", "é1")) is none

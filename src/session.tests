@@ -1,4 +1,5 @@
 import ./board { Color }
+import ./setup { board_with }
 import ./shapes
 
 fn dealt(seed: Int, first: Controller, second: Controller) -> Session {
@@ -70,6 +71,12 @@ test "a line that isn't an allowed move leaves the game as it was" {
 
   expect session.respond(line) == [answer, "Player 2, turn 2 of 12: where does your ruby () go?"]
   expect session.game == before
+}
+
+test "a turn of the tube that would move nothing is refused" {
+  var session = after_typing(["e1"])
+  expect session.respond(each("turn bottom", "preview turn bottom"))
+    == ["No loose bead would fall that way.", "Player 2, turn 1 of 12: where does your ruby () go?"]
 }
 
 test "any text at all gets an answer" (lines: List<Text>) {
@@ -173,6 +180,65 @@ test "moves, a preview and a move each print all the shapes, which add up to the
 
   // These games have to reach the cases that matter, such as a report of three lines.
   expect most_shapes > 6 and scoring_tumbles > 0
+}
+
+test "the strings, the tubes, the scores and the prompt keep up with a whole game" {
+  seed = each(0..10)
+  var rng = random.new(seed), session = dealt(seed, :human, :human)
+  symbols = ["()", "[]", "<>"]
+  var strings = [copy session.game.first.string[..], copy session.game.second.string[..]]
+  var tubes = ["tube ready ", "tube ready "], scores = [0, 0]
+  var lines = session.start()
+  for turn in 0..24 {
+    mover = turn % 2
+    standings = [0, 1].map(seat => {
+      beads = strings[seat].map(color => symbols[Int(color)]).join(" ")
+      copy "Player {seat + 1}   {"{scores[seat]}".pad_start(3)}   {tubes[seat]}   {beads}".trim_end()
+    })
+
+    bead = "{strings[mover][0].name} {symbols[Int(strings[mover][0])]}"
+    prompt = "Player {mover + 1}, turn {turn / 2 + 1} of 12: where does your {bead} go?"
+    expect lines.last_items(3) == standings + [prompt]
+
+    (line, _) = rng.choice(try_every_move(session.game)) else panic("there's no move")
+    lines = session.respond(line)
+    scores[mover] += printed_points(lines)
+    if line.starts_with("turn") {
+      tubes[mover] = "tube turned"
+    } else {
+      _ = strings[mover].remove(0)
+    }
+  }
+
+  expect session.is_finished()
+}
+
+test "a player who has turned the tube keeps their bead for the next turn" {
+  var session = dealt(3, :human, :human)
+  for line in ["e5", "e3"] { _ = session.respond(line) }
+  expect session.respond("turn right")[picture_height + 1..] == [
+    "Player 1 plays a tumble to the right: 0 points",
+    "Player 1     2   tube turned   () () <> <> () [] () () () [] []",
+    "Player 2     0   tube ready    () () () () <> [] () [] <> [] []",
+    "Player 2, turn 2 of 12: where does your ruby () go?",
+  ]
+}
+
+test "look and an empty line show the picture and the scores again" {
+  var session = after_typing(["c1", "d1", "e1"])
+  lines = session.respond(each("look", "", " \t"))
+  expect lines[..=picture_height] == [""] + picture.draw(board_with(ruby: "c1 d1 e1"), :plain)
+  expect lines[picture_height + 1..] == [
+    "Player 1     6   tube ready    () () () () () () () () () ()",
+    "Player 2     0   tube ready    () () () () () () () () () () ()",
+    "Player 2, turn 2 of 12: where does your ruby () go?",
+  ]
+}
+
+test "help prints the rules and then the prompt" {
+  var session = all_ruby()
+  expect session.respond("help").join("\n")
+    == "{help_text.trim_end()}\nPlayer 1, turn 1 of 12: where does your ruby () go?"
 }
 
 test "the computer answers a move, and both are reported under one picture" {
