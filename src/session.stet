@@ -40,6 +40,15 @@ pub fn Session.start(edit self) -> List<Text> {
 }
 
 pub fn Session.respond(edit self, line: Str) -> List<Text> {
+  // Only a move that's allowed changes the game, or how the computer will play.
+  spec is_allowed_move =
+    command.parse(line) is some(:play(move)) and (old @game).preview(move) returns _
+  claim if not is_allowed_move { @game == old @game and identical(@rng, old @rng) }
+  claim @setup == old @setup
+
+  // A line ends the session early only if it says to.
+  claim @has_quit == (old @has_quit or command.parse(line) == :quit)
+
   var lines = @obey(line) catch refusal { [copy explain(refusal)] }
   if not @is_finished() { lines.push(@prompt()) }
   lines
