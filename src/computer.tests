@@ -1,3 +1,4 @@
+import ./board { Color }
 import ./mirrors { Side }
 import ./setup { at }
 
@@ -61,4 +62,29 @@ test "looking further ahead wins most games, from either seat" {
   }
 
   expect wins >= 20
+}
+
+expect Level.all.map(level => level.depth) == [1, 2, 6]
+
+// How much the player to move gains on the other if both play perfectly. It doesn't use `judge`.
+fn best_gain(game: Game) -> Int {
+  gains = game.choices().map(((move, outcome)) => outcome.points() - best_gain(after(game, move)))
+  gains.max() else 0
+}
+
+test "the hard computer plays the last six moves perfectly" {
+  var rng = random.new(each(0..4))
+  game = random_position(edit rng, 18)
+  move = choose_move(game, :hard, edit rng)
+  expect game.preview(move).points() - best_gain(after(game, move)) == best_gain(game)
+}
+
+test "early in the game, it doesn't spend the tube on a tumble that scores nothing" {
+  var string: [Color; 12] = [:ruby; 12]
+  string[2] = :gold
+  var game = Game(string, string), rng = random.new(each(0..40))
+  for name in ["a1", "i1", "e5", "e3"] { _ = game.play(:place(at(name))) }
+  expect game.choices().all(((_, outcome)) => outcome.points() == 0)
+  expect game.choices().any(((move, _)) => move is :turn(_))
+  expect choose_move(game, :easy, edit rng) is :place(_)
 }

@@ -1,5 +1,6 @@
 // These tests run the real main on a simulated machine.
 import server/scenarios { becomes_true, run_command, start_command }
+import ./command
 
 fn with_tool(scene: fn()) { scenarios.run(main, autostart: false, scene) }
 
@@ -29,6 +30,35 @@ test "the computer can play both sides, and a deal always plays out the same" wi
     expect run_command("--first computer --deal 7") == result
   })
 }
+
+// The cell or the side of each move, when the computer plays itself.
+fn moves_at(level: Level, deal: Int) -> List<Text> {
+  var rng = random.new(deal), moves = List<Text>()
+  var game = Game.deal(edit rng)
+  while not game.is_over() {
+    move = computer.choose_move(game, level, edit rng)
+    moves.push(command.spell(move).words().last() else panic("a move has a name"))
+    _ = game.play(move)
+  }
+
+  moves
+}
+
+// The hard level is too slow for a simulated machine, so test/run.sh tries it.
+test "the level is the one that's asked for, or else normal" with scenarios {
+  with_tool(() => {
+    (option, level) =
+      each(("--level easy", Level.easy), ("--level normal", Level.normal), ("", Level.normal))
+    printed = run_command("--first computer --deal 7 {option}").stdout
+    moves = printed.lines()
+      .filter(line => line.contains(" plays "))
+      .filter_map(line => line.cut(':').0.words().last().map(word => copy word))
+
+    expect moves == moves_at(level, 7)
+  })
+}
+
+expect moves_at(:easy, 7) != moves_at(:normal, 7)
 
 test "each line is answered before the next is read" with scenarios {
   with_tool(() => {

@@ -272,3 +272,45 @@ test "a hint names a move that's allowed, and changes nothing" {
 }
 
 expect help_text.lines().all(line => line.size <= 80)
+
+// A game between two people, with seven moves left.
+fn late_game(seed: Int) -> Session {
+  var rng = random.new(seed), session = dealt(seed, :human, :human)
+  for _ in 0..17 {
+    (line, _) = rng.choice(try_every_move(session.game)) else panic("there's no move")
+    _ = session.respond(line)
+  }
+
+  session
+}
+
+fn move_at(level: Level, session: Session) -> Move {
+  var rng = copy session.rng
+  computer.choose_move(session.game, level, edit rng)
+}
+
+// In these games, each level chooses a different move.
+const telling_seeds = [12, 22]
+
+test "the computer plays at the level that was set" {
+  var session = late_game(each(telling_seeds))
+  moves = Level.all.map(level => move_at(level, session))
+  expect Set.of(moves).size == 3
+
+  level = each(Level.all)
+  var expected = copy session.game
+  _ = expected.play(moves[Int(level)])
+  session.setup = Setup { ..session.setup, second: :computer, level }
+  _ = session.start()
+  expect session.game == expected
+}
+
+test "a hint is the hard computer's move and its points, whatever the level" {
+  var session = late_game(each(telling_seeds))
+  session.setup.level = each(Level.all)
+  move = move_at(:hard, session)
+  var after = copy session.game
+  _ = after.play(move)
+  expected = true_report("Try {command.spell(move)}", session.game, after)
+  expect read_reports(session.respond("hint")) == [expected]
+}

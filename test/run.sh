@@ -10,3 +10,16 @@ grep -qF 'plays aqua on e5: 2 points' out
 "$PROGRAM" --first computer --level hard --deal 1 > out
 test "$(grep -c ' plays ' out)" = 24
 tail -n 1 out | grep -qE 'wins|draw'
+
+# A hint is the move that the hard computer opens with. In this deal, the other levels open elsewhere.
+opening() {
+  echo quit | "$PROGRAM" --deal 2 --first computer --second human --level "$1" > out
+  sed -n 's/^Computer plays ruby on \(..\):.*/\1/p' out
+}
+
+echo hint | "$PROGRAM" --deal 2 --level easy > out
+hinted=$(sed -n 's/^Try \(..\):.*/\1/p' out)
+test -n "$hinted"
+test "$(opening hard)" = "$hinted"
+test "$(opening normal)" != "$hinted"
+test "$(opening easy)" != "$hinted"
