@@ -86,6 +86,22 @@ test "a pipe gets color only if it's asked for" with scenarios {
   })
 }
 
+test "a terminal gets color, unless NO_COLOR or --color says otherwise" with scenarios {
+  with_tool(() => {
+    (arguments, is_colored) = each(
+      ("", true),
+      ("NO_COLOR=1", false),
+      ("NO_COLOR=", true),
+      ("TERM=dumb", false),
+      ("NO_COLOR=1 --color always", true),
+      ("--color off", false),
+    )
+
+    result = run_command(arguments, input: "quit\n", has_terminal: true)
+    expect result.exit_code == 0 and result.stdout.contains("\u{1b}") == is_colored
+  })
+}
+
 test "a wrong option exits with 2" with scenarios {
   with_tool(() => {
     expect run_command(each("--deal x", "--color red", "extra")).exit_code == 2

@@ -37,6 +37,20 @@ test "a small position, as it's printed" {
 
 const expected_picture: Str = embed "../test/picture.txt"
 
+test "each bead looks as the rules say, and has its own color" {
+  (color, is_set, symbol, code) = each(
+    (Color.ruby, false, "()", "1;31"),
+    (Color.aqua, false, "[]", "1;36"),
+    (Color.gold, false, "<>", "1;33"),
+    (Color.ruby, true, "@@", "91;41"),
+    (Color.aqua, true, "##", "96;46"),
+    (Color.gold, true, "$$", "93;43"),
+  )
+
+  expect Style.plain.bead(color, is_set) == symbol
+  expect Style.colored.bead(color, is_set) == "\u{1b}[{code}m{symbol}\u{1b}[0m"
+}
+
 test "color adds only escape codes" (board: Board) {
   colored = draw(board, :colored).join("\n")
   var stripped = "", is_in_code = false

@@ -235,6 +235,18 @@ test "look and an empty line show the picture and the scores again" {
   ]
 }
 
+test "in color, the picture, a preview, the strings and the prompt are all colored" {
+  var session = all_ruby()
+  session.setup.style = :colored
+  expected = picture.draw(board_with(ruby: "e3"), :colored)
+  expect session.respond("preview e3")[..picture_height] == expected
+
+  lines = session.respond("e3")
+  expect lines[1..=picture_height] == expected
+  expect lines.last_items(3).map(line => line.count(Style.colored.bead(:ruby, false)))
+    == [11, 12, 1]
+}
+
 test "help prints the rules and then the prompt" {
   var session = all_ruby()
   expect session.respond("help").join("\n")
