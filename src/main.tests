@@ -60,6 +60,29 @@ test "the level is the one that's asked for, or else normal" with scenarios {
 
 expect moves_at(:easy, 7) != moves_at(:normal, 7)
 
+test "each game is a new deal, which its printed number brings back" with scenarios {
+  with_tool(() => {
+    printed = run_command("", input: "e3\n").stdout
+    deal = printed.lines()[0].trim_prefix("Beads Among Three Mirrors, deal ")
+    expect run_command("--deal {deal}", input: "e3\n").stdout == printed
+    expect run_command("", input: "e3\n").stdout != printed
+  })
+}
+
+test "the example in README.md plays as it's shown" with scenarios {
+  with_tool(() => {
+    expect run_command("--deal 3", input: "e5\nc1\n").stdout.lines().last_items(7) == [
+      "Player plays ruby on c1: 0 points",
+      "Computer plays ruby on b1: 11 points",
+      "  ring a1 b1 c1 +6, row a1 b1 c1 +3, row a1 b1 +2",
+      "Player       2   tube ready    () <> <> () [] () () () [] []",
+      "Computer    13   tube ready    () () () <> [] () [] <> [] []",
+      "Player, turn 3 of 12: where does your ruby () go?",
+      "The game is left unfinished.",
+    ]
+  })
+}
+
 test "each line is answered before the next is read" with scenarios {
   with_tool(() => {
     process = start_command("--deal 1")
