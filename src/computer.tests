@@ -73,7 +73,7 @@ fn best_gain(game: Game) -> Int {
 }
 
 test "the hard computer plays the last six moves perfectly" {
-  var rng = random.new(each(0..4))
+  var rng = random.new(each(0..20))
   game = random_position(edit rng, 18)
   move = choose_move(game, :hard, edit rng)
   expect game.preview(move).points() - best_gain(after(game, move)) == best_gain(game)
@@ -87,4 +87,12 @@ test "early in the game, it doesn't spend the tube on a tumble that scores nothi
   expect game.choices().all(((_, outcome)) => outcome.points() == 0)
   expect game.choices().any(((move, _)) => move is :turn(_))
   expect choose_move(game, :easy, edit rng) is :place(_)
+}
+
+test "once the game is over, only the scores count, and not an unused tube" {
+  var game = Game([:ruby; 12], [:aqua; 12])
+  for move in [Move.place(at("e3")), :turn(:bottom)] { _ = game.play(move) }
+  while game.choices().first() is some((move, _)) { _ = game.play(move) }
+  expect game.second.has_turned and not game.first.has_turned
+  expect judge(game) == game.first.score - game.second.score
 }

@@ -47,7 +47,8 @@ test "moves lists a turn of the tube that scores" {
   )
 
   var session = after_typing(names.words().list())
-  expect session.respond("moves")[..2] == [line, shape]
+  lines = session.respond("moves")
+  expect lines[..2] == [line, shape] and lines[lines.size - 2] == "Any other move scores nothing."
 }
 
 test "moves says so if nothing scores" {

@@ -23,3 +23,9 @@ test -n "$hinted"
 test "$(opening hard)" = "$hinted"
 test "$(opening normal)" != "$hinted"
 test "$(opening easy)" != "$hinted"
+
+# Input that can't be read is reported, and exits with 2.
+status=0
+"$PROGRAM" < . > out 2> errors || status=$?
+test "$status" = 2
+grep -q '^beads: ' errors
