@@ -81,6 +81,7 @@ pub fn Board.tumbled(self, side: Side) -> Board {
 
   var board = self
   for lane in mirrors.lanes[Int(side)] {
+    // Only loose beads move, so each lane leaves the set ones where they were.
     invariant keeps_set_beads(self, board)
 
     for start, cell in lane {

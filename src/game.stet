@@ -213,10 +213,6 @@ pub fn Game.play(edit self, move: Move) -> Outcome {
 pub const all_moves: List<Move> =
   List.filled_by(cell_count, cell => Move.place(cell)) + Side.all.map(side => Move.turn(side))
 
-proof fn no_move_is_missing() {
-  claim every move: Move { all_moves.has(move) }
-}
-
 // Each move that's allowed, with what it would do.
 pub fn Game.choices(self) -> List<(Move, Outcome)> {
   // No move that's allowed is left out, and each entry is such a move with its own preview.
@@ -229,7 +225,6 @@ pub fn Game.choices(self) -> List<(Move, Outcome)> {
   // Until the game is over, the player to move has a move.
   claim result.is_empty() == @is_over()
 
-  proof no_move_is_missing()
   var choices = List<(Move, Outcome)>()
   for at, move in all_moves {
     invariant every tried in all_moves[..at] {
