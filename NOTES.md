@@ -27,4 +27,6 @@ SPEC.md is a short brief, so these were decided here. The owner may want them ot
 - A hint is the hard computer's move, whatever the level, and doesn't affect the game.
 - The same deal, options and moves always give the same game.
 - An empty line shows the picture again. The end of input is the same as `quit`, and exits with 0.
-- Color is used only on a terminal, and not if NO_COLOR is set, unless `--color` says otherwise.
+- A wrong option, or input that can't be read, exits with 2.
+- Color is used only on a terminal, and not if TERM is `dumb` or NO_COLOR is set and isn't empty,
+  unless `--color` says otherwise.

@@ -54,18 +54,34 @@ a move to see its picture and points first. There are also `moves`, `hint`, `loo
 - After 12 turns each, the higher score wins.
 
 ## What's proved
-- **Reflections.** Each spot in the view shows the same cell as its image in each mirror, and each
-  cell shows itself. The build checks this for every spot. It's only tested that those images are
-  where real mirrors would put them, and that the printed text has the right bead at each spot.
-- **Scoring once.** The two scores always add up to the points of the complete shapes, and no move
-  breaks a shape. It's only tested that the list of 96 shapes has each family of mirror copies
-  once, and that the right ones count as complete, against a model that reflects whole shapes.
+- **Reflections.** A spot's image in a mirror is where a real mirror would put it. Each spot in the
+  view shows the cell that it's a reflection of, which the build checks spot by spot. It's only
+  tested that the printed text has the right bead at each spot.
+- **Shapes.** A shape is complete exactly when its cells hold one color, and is worth 2 for each
+  real bead in a ring and 1 in a row. A bead is set exactly when it's in a complete shape. The build
+  finds every ring and row in and around the view by measuring the picture, and checks that each
+  family of mirror copies is one entry in the list of shapes, and that the list has nothing else.
+- **Scoring once.** A move scores exactly the shapes that it completes. The two scores always add up
+  to the points of the complete shapes, no move breaks a shape, and nobody loses a point.
+- **Placing.** A placement puts the mover's next bead in the named cell, leaves every other cell
+  alone, and uses up that one bead. It's only tested that a dealt string has the right beads.
 - **Previews.** A move leaves the board that its preview gave, and adds exactly the previewed points
   to the mover's score, and none to the other's. Printing them is only tested.
-- **The tube.** Nobody turns it twice. A tumble keeps the number of beads of each color, and leaves
-  set beads in place. Where the loose ones land is only tested.
-- **Turns.** Turns alternate, nobody gets more than 12, and there's always an empty cell, which the
-  player to move may take until the game is over. A move that's refused changes nothing.
+- **The tube.** Nobody turns it twice, and turning it uses no bead. A tumble keeps the number of
+  beads of each color, and leaves set beads in place. Where the loose ones land is only tested,
+  against a model that drops them a step at a time.
+- **Turns.** Turns alternate, and the game ends exactly when both players have had 12. Until then
+  the player to move has a move, and may take any empty cell. The moves that `moves`, `hint` and the
+  computer choose from are exactly the ones that are allowed.
+- **Refusals.** A move is refused only if the game is over, the cell is taken, the player has turned
+  the tube already, or the tumble would change nothing. A line that isn't an allowed move changes
+  neither the game nor how the computer will play. Reading a line as a command is only tested.
+- **The winner.** The leader is whoever has the higher score, and nobody if the scores are equal.
+  Announcing the result is only tested.
 
-The computer's play, the commands and the rest of the output are only tested. The search is compared
-with one that prunes nothing. The computer's moves go through the same rules as a person's.
+The proofs cover calls that return, so it's only tested that the program doesn't crash or hang.
+
+The options, the use of color, the rest of the output and the computer's play are only tested. Whole
+games are read back from their printed lines. The search is compared with one that prunes nothing,
+and with perfect play over the last six moves. The computer's moves go through the same rules as a
+person's, so each is checked as it's played.
