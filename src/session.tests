@@ -268,6 +268,49 @@ test "the computer can open the game" {
   expect session.game.to_move() == :second
 }
 
+test "a person and the computer take turns to the end, and the right one is said to win" {
+  (first, second, names, person) = each(
+    (Controller.human, Controller.computer, ["Player", "Computer"], Seat.first),
+    (Controller.computer, Controller.human, ["Computer", "Player"], Seat.second),
+  )
+
+  var winners = Set<Text>(), tumbles = 0
+  for seed in 0..12 {
+    var rng = random.new(seed), session = dealt(seed, first, second)
+    session.setup.level = :easy  // So that the person wins some.
+    var lines = session.start(), reports = read_reports(lines), typed = 0
+    while not session.is_finished() {
+      expect session.game.to_move() == person
+      move = computer.choose_move(session.game, :easy, edit rng)
+      if move is :turn(_) { tumbles += 1 }
+      lines = session.respond(command.spell(move))
+      reports.append(read_reports(lines))
+      typed += 1
+    }
+
+    expect typed == 12 and reports.size == 24
+    var scores = [0, 0]
+    for turn, played in reports {
+      expect played.heading.starts_with("{names[turn % 2]} plays ")
+      scores[turn % 2] += played.points
+    }
+
+    standings = [0, 1].map(seat => "{names[seat].pad_end(10)} {"{scores[seat]}".pad_start(3)}")
+    ahead = if scores[0] > scores[1] { 0 } else { 1 }
+    verdict = if scores[0] == scores[1] {
+      "It's a draw, at {scores[0]} each."
+    } else {
+      winners.add(names[ahead])
+      "{names[ahead]} wins, {scores[ahead]} to {scores[1 - ahead]}."
+    }
+
+    expect lines.last_items(3) == standings + [verdict]
+  }
+
+  // These games have to reach the cases that matter.
+  expect winners.size == 2 and tumbles > 0
+}
+
 test "a hint names a move that's allowed, and changes nothing" {
   var session = dealt(each(0..3), :human, :human)
   for _ in 0..19 {
