@@ -32,8 +32,25 @@ pub fn Session.new(game: Game, setup: Setup, rng: random.Rng) -> Session {
 
 pub fn Session.is_finished(self) -> Bool { @has_quit or @game.is_over() }
 
+// Nobody is left typing moves for the computer.
+spec fn Session.awaits_person(self) -> Bool { @game.is_over() or @setup.is_person(@game.to_move()) }
+
+// No person has gained or lost a turn, a bead, the tube or a point since `before`.
+spec fn Session.leaves_people_as_in(self, before: Game) -> Bool {
+  every seat: Seat {
+    if @setup.is_person(seat) { @game.player(seat) == before.player(seat) }
+  }
+}
+
+spec fn Setup.is_person(self, seat: Seat) -> Bool {
+  (seat == :first and @first == :human) or (seat == :second and @second == :human)
+}
+
 // Plays until a person has to move. If nobody does, that's the whole game.
 pub fn Session.start(edit self) -> List<Text> {
+  claim @leaves_people_as_in(old @game) and @awaits_person()
+  claim @setup == old @setup and @has_quit == old @has_quit
+
   var lines = @advance([])
   if not @is_finished() { lines.push(@prompt()) }
   lines
@@ -46,8 +63,28 @@ pub fn Session.respond(edit self, line: Str) -> List<Text> {
   claim if not is_allowed_move { @game == old @game and identical(@rng, old @rng) }
   claim @setup == old @setup
 
+  // A person's allowed move is made, takes one turn, and earns what its preview said.
+  spec mover = (old @game).to_move()
+  claim if command.parse(line) is some(:play(move))
+      and (old @game).preview(move) returns previewed
+      and @setup.is_person(mover) {
+    spec was = (old @game).player(mover)
+    Game.play(move: move) returned _
+      and @game.player(mover).turns_taken() == was.turns_taken() + 1
+      and @game.player(mover).score == was.score + previewed.points()
+  }
+
+  // One person's line makes no move for another.
+  claim if @setup.is_person(mover.other()) and @setup.is_person(mover) {
+    @game.player(mover.other()) == (old @game).player(mover.other())
+  }
+
+  // The computer makes any reply that's due.
+  claim if (old self).awaits_person() { @awaits_person() }
+
   // A line ends the session early only if it says to.
   claim @has_quit == (old @has_quit or command.parse(line) == :quit)
+  claim @is_finished() == (old @has_quit or command.parse(line) == :quit or @game.is_over())
 
   var lines = @obey(line) catch refusal { [copy explain(refusal)] }
   if not @is_finished() { lines.push(@prompt()) }
@@ -76,6 +113,9 @@ fn Session.obey(edit self, line: Str) -> List<Text> {
 // Lets the computer make any moves that are due. The picture is shown once for a person's move and
 // the reply to it, so that the news of both is next to the prompt.
 fn Session.advance(edit self, take news: List<Text>) -> List<Text> {
+  // The computer makes each move that's its own, and never a person's.
+  claim @leaves_people_as_in(old @game) and @awaits_person()
+
   var lines = List<Text>(), unshown = news
   while @is_computers_turn() {
     move = computer.choose_move(@game, @setup.level, edit @rng)
