@@ -8,6 +8,8 @@ SPEC.md is a short brief, so these were decided here. The owner may want them ot
 - **Which beads are loose?** Those that are in no scored shape. So a tumble can't break a shape.
 - **Does turning the tube cost a turn?** Yes. It takes the place of a bead.
 - **How many players?** Two, each a person or the computer.
+- **Should a game between two computers pause for whoever is watching?** It doesn't. All 24 pictures
+  are printed at once when the game is over, which takes a few seconds at the hard level.
 
 ## Rules that must always hold
 1. Every bead that I see is a true reflection of one in the triangle.

@@ -68,14 +68,17 @@ a move to see its picture and points first. There are also `moves`, `hint`, `loo
 - **Previews.** A move leaves the board that its preview gave, and adds exactly the previewed points
   to the mover's score, and none to the other's. Printing them is only tested.
 - **The tube.** Nobody turns it twice, and turning it uses no bead. A tumble keeps the number of
-  beads of each color, and leaves set beads in place. Where the loose ones land is only tested,
-  against a model that drops them a step at a time.
+  beads of each color, and leaves set beads in place. That the loose ones fall, and where they land,
+  is only tested, against a model that drops them a step at a time.
 - **Turns.** Turns alternate, and the game ends exactly when both players have had 12. Until then
-  the player to move has a move, and may take any empty cell. The moves that `moves`, `hint` and the
-  computer choose from are exactly the ones that are allowed.
+  the player to move has a move, and may take any empty cell. The game's list of moves holds exactly
+  the ones that are allowed. That `moves`, `hint` and the computer go through it all is only tested.
+- **Typed moves.** An allowed move that you type is played, takes one turn, and earns its previewed
+  points. The computer takes each of its own turns and none of yours. No line ends the game before
+  its last move, unless it says to quit. Reading a line as a command is only tested.
 - **Refusals.** A move is refused only if the game is over, the cell is taken, the player has turned
   the tube already, or the tumble would change nothing. A line that isn't an allowed move changes
-  neither the game nor how the computer will play. Reading a line as a command is only tested.
+  neither the game nor how the computer will play.
 - **The winner.** The leader is whoever has the higher score, and nobody if the scores are equal.
   Announcing the result is only tested.
 

@@ -18,7 +18,7 @@ const late_turn = 10
 // More than any difference in score.
 const unbeatable = 1_000_000
 
-// Picks at random among the moves that look best.
+// Among the moves that look best, picks at random from those that score most right now.
 pub fn choose_move(game: Game, level: Level, edit rng: random.Rng) -> Move {
   require not game.is_over()
 
