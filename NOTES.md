@@ -1,15 +1,7 @@
 # Notes
 
 ## Open questions
-SPEC.md is a short brief, so these were decided here. The owner may want them otherwise.
-- **Who owns a color?** Nobody. Each player places the next bead of an open string, and whoever
-  completes a shape scores it. With a color each, trial games were mostly blocking, and the first
-  player won three in four.
-- **Which beads are loose?** Those that are in no scored shape. So a tumble can't break a shape.
-- **Does turning the tube cost a turn?** Yes. It takes the place of a bead.
-- **How many players?** Two, each a person or the computer.
-- **Should a game between two computers pause for whoever is watching?** It doesn't. All 24 pictures
-  are printed at once when the game is over, which takes a few seconds at the hard level.
+None.
 
 ## Rules that must always hold
 1. Every bead that I see is a true reflection of one in the triangle.
@@ -18,8 +10,18 @@ SPEC.md is a short brief, so these were decided here. The owner may want them ot
 4. I can turn the tube only once, and a tumble loses no bead, makes none, and moves no set bead.
 5. A move that's refused costs me nothing.
 6. Until the game is over I always have a move, and we both get the same number of turns.
+7. After an undo or a resume, the game goes on exactly as if I had played straight to that point,
+   the computer's replies and hints included.
+8. A saved game is never left half written, and saving never destroys a file that isn't this game's.
+9. The points in the history add up to the scores shown.
 
 ## Other rules
+- Nobody owns a color. Whoever completes a shape scores it.
+- A bead is loose if it's in no scored shape, so a tumble can't break a shape.
+- Turning the tube costs a turn.
+- There are two players, each a person or the computer.
+- A game between two computers doesn't pause. All its pictures are printed once it's over.
+- A typed line has no length limit.
 - A turn of the tube that would move no bead is refused, so it can't be used to pass.
 - A player who turns the tube ends the game with one bead unplaced.
 - Shapes may overlap, and each scores. Six in a line are two rows.
@@ -32,3 +34,28 @@ SPEC.md is a short brief, so these were decided here. The owner may want them ot
 - A wrong option, or input that can't be read, exits with 2.
 - Color is used only on a terminal, and not if TERM is `dumb` or NO_COLOR is set and isn't empty,
   unless `--color` says otherwise.
+
+### Undo and history
+- `undo` takes back the latest move by a person, and any reply by the computer. It never takes back
+  the computer's opening move, or a move in a game between two computers.
+- `history` lists only the moves that stand, with the first player's score first.
+
+### Saved games
+- Without `--game` or `save`, no file is touched.
+- The file is written when a new game begins, and after each move or undo. Resuming alone doesn't
+  rewrite it.
+- In a file, capitals, extra spaces, blank lines and CR LF don't matter. Any allowed move is played
+  as written, even for the computer. It has to be spelled as `moves` spells it, so not `place e3`.
+- Anything else is an error that names the first wrong line, counting blank ones. If the file ends
+  before its settings do, that's the line after its last.
+- It's also an error if the file can't be read or created, or if `--deal`, `--first`, `--second` or
+  `--level` disagrees with it. These errors exit with 2, print only on standard error, and leave the
+  file alone.
+- A finished game resumes for study, where quitting prints nothing. An undo makes it a game under way
+  again. Playing a game's last move ends the program, even if the computer does so on resuming.
+- `save NAME` only makes a new file, in the current folder, and leaves any earlier file as it stands.
+  With no name, or more than one word, it isn't a command.
+- If a move or an undo leaves the file behind the game, `Can't save to NAME.` comes once, after the
+  standings and any result. Play goes on, and the next move or undo tries again.
+- If something else changes the file during play, even a second run of the same game, it's no longer
+  this game's, so writing to it fails. If the file is removed, it's made again.
