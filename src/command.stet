@@ -2,7 +2,7 @@
 import ./game { Move }
 import ./mirrors { Side }
 
-pub type Command = play(Move) | preview(Move) | list_moves | hint | look | help | quit
+pub type Command = play(Move) | preview(Move) | list_moves | hint | history | look | help | quit
 
 // Returns none if the line isn't a command. Capitals and extra spaces don't matter.
 pub fn parse(line: Str) -> Command? {
@@ -11,6 +11,7 @@ pub fn parse(line: Str) -> Command? {
   match words {
     ["moves" | "m"] => :list_moves
     ["hint"] => :hint
+    ["history"] => :history
     [] | ["look"] => :look
     ["help" | "rules" | "?"] => :help
     ["quit" | "q" | "exit"] => :quit

@@ -10,10 +10,14 @@ pub type Controller = human | computer
 
 pub data Setup { first: Controller, second: Controller, level: Level, style: Style }
 
+// A move that stands, with the game that it was made in and the points that it earned.
+data Turn { before: Game, move: Move, points: Int }
+
 pub type Session {
   pub readonly game: Game,
   setup: Setup,
   rng: random.Rng,  // This breaks the computer's ties.
+  history: List<Turn> = [],
   has_quit: Bool = false,
 }
 
@@ -101,6 +105,7 @@ fn Session.obey(edit self, line: Str) -> List<Text> {
     :preview(move) => @preview(move)
     :list_moves => @list_moves()
     :hint => @hint()
+    :history => @list_history()
     :look => @show([])
     :help => help_text.lines().map(text => copy text)
     :quit => {
@@ -139,10 +144,23 @@ fn Session.is_computers_turn(self) -> Bool {
 
 // Makes the move, and returns the news of it.
 fn Session.play(edit self, move: Move) -> List<Text> {
-  mover = @name(@game.to_move())
   before = copy @game
   outcome = @game.play(move)
-  report("{mover} plays {describe(before, move)}", outcome)
+  turn = Turn { before, move, points: outcome.points() }
+  @history.push(turn)
+  report(@tell(turn, "plays"), outcome)
+}
+
+fn Session.list_history(self) -> List<Text> {
+  if @history.is_empty() { return ["No moves yet."] }
+  var lines = List<Text>(), scores = [0, 0]
+  for at, turn in @history {
+    scores[Int(turn.before.to_move())] += turn.points
+    points = turn.points.with_noun("point", "points")
+    lines.push("{at + 1}. {@tell(turn, "plays")}: {points} ({scores[0]} to {scores[1]})")
+  }
+
+  lines
 }
 
 fn Session.preview(self, move: Move) -> List<Text> {
@@ -168,6 +186,11 @@ fn Session.hint(self) -> List<Text> {
   var rng = copy @rng
   move = computer.choose_move(@game, :hard, edit rng)
   report("Try {command.spell(move)}", @game.preview(move))
+}
+
+// Such as "Player plays ruby on b1".
+fn Session.tell(self, turn: Turn, verb: Str) -> Text {
+  "{@name(turn.before.to_move())} {verb} {describe(turn.before, turn.move)}"
 }
 
 fn describe(game: Game, move: Move) -> Text {

@@ -370,3 +370,29 @@ test "a hint is the hard computer's move and its points, whatever the level" {
   expected = true_report("Try {command.spell(move)}", session.game, after)
   expect read_reports(session.respond("hint")) == [expected]
 }
+
+test "history lists both sides' moves, with the first player's score first" {
+  var session = dealt(3, :human, :computer)
+  expect session.respond("history")
+    == ["No moves yet.", "Player, turn 1 of 12: where does your aqua [] go?"]
+
+  for line in ["e5", "e5", "preview a2", "preview c1", "c1"] { _ = session.respond(line) }
+  expect session.respond("history") == [
+    "1. Player plays aqua on e5: 2 points (2 to 0)",
+    "2. Computer plays ruby on a1: 2 points (2 to 2)",
+    "3. Player plays ruby on c1: 0 points (2 to 2)",
+    "4. Computer plays ruby on b1: 11 points (2 to 13)",
+    "Player, turn 3 of 12: where does your ruby () go?",
+  ]
+}
+
+test "history repeats each move's report, with the scores that the game then had" {
+  seed = each(0..10)
+  var rng = random.new(seed), session = dealt(seed, :human, :human), expected = List<Text>()
+  for number in 1..=23 {
+    (line, after) = rng.choice(try_every_move(session.game)) else panic("there's no move")
+    reported = session.respond(line)[picture_height + 1]
+    expected.push("{number}. {reported} ({after.first.score} to {after.second.score})")
+    expect session.respond("history") == expected + [session.prompt()]
+  }
+}
