@@ -2,7 +2,16 @@
 import ./game { Move }
 import ./mirrors { Side }
 
-pub type Command = play(Move) | preview(Move) | list_moves | hint | history | look | help | quit
+pub type Command =
+  | play(Move)
+  | preview(Move)
+  | list_moves
+  | hint
+  | undo
+  | history
+  | look
+  | help
+  | quit
 
 // Returns none if the line isn't a command. Capitals and extra spaces don't matter.
 pub fn parse(line: Str) -> Command? {
@@ -11,6 +20,7 @@ pub fn parse(line: Str) -> Command? {
   match words {
     ["moves" | "m"] => :list_moves
     ["hint"] => :hint
+    ["undo" | "u"] => :undo
     ["history"] => :history
     [] | ["look"] => :look
     ["help" | "rules" | "?"] => :help
@@ -44,6 +54,7 @@ test "every move reads back from its spelling" {
 
 test parse {
   "m"           => :list_moves
+  "u"           => :undo
   "rules"       => :help
   "?"           => :help
   "q"           => :quit

@@ -23,6 +23,7 @@ straight toward the mirror that you choose, and you score any shapes they make.
   preview e3     see a move's picture and points first (also: p e3, p turn left)
   moves          list the moves that score now
   hint           ask what the computer would play
+  undo           take back the latest move by a person, and any reply (also: u)
   history        list the moves so far, with the scores after each
   look           show the picture again
   quit           leave the game

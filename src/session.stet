@@ -10,8 +10,8 @@ pub type Controller = human | computer
 
 pub data Setup { first: Controller, second: Controller, level: Level, style: Style }
 
-// A move that stands, with the game that it was made in and the points that it earned.
-data Turn { before: Game, move: Move, points: Int }
+// A move that stands, and the points that it earned. An undo goes back to `before` and `rng`.
+data Turn { before: Game, rng: random.Rng, move: Move, points: Int }
 
 pub type Session {
   pub readonly game: Game,
@@ -61,10 +61,13 @@ pub fn Session.start(edit self) -> List<Text> {
 }
 
 pub fn Session.respond(edit self, line: Str) -> List<Text> {
-  // Only a move that's allowed changes the game, or how the computer will play.
+  // Only an undo or a move that's allowed changes the game, or how the computer will play.
   spec is_allowed_move =
     command.parse(line) is some(:play(move)) and (old @game).preview(move) returns _
-  claim if not is_allowed_move { @game == old @game and identical(@rng, old @rng) }
+  claim if not is_allowed_move and command.parse(line) != :undo {
+    @game == old @game and identical(@rng, old @rng)
+  }
+
   claim @setup == old @setup
 
   // A person's allowed move is made, takes one turn, and earns what its preview said.
@@ -79,7 +82,9 @@ pub fn Session.respond(edit self, line: Str) -> List<Text> {
   }
 
   // One person's line makes no move for another.
-  claim if @setup.is_person(mover.other()) and @setup.is_person(mover) {
+  claim if @setup.is_person(mover.other())
+      and @setup.is_person(mover)
+      and command.parse(line) != :undo {
     @game.player(mover.other()) == (old @game).player(mover.other())
   }
 
@@ -105,6 +110,7 @@ fn Session.obey(edit self, line: Str) -> List<Text> {
     :preview(move) => @preview(move)
     :list_moves => @list_moves()
     :hint => @hint()
+    :undo => @undo()
     :history => @list_history()
     :look => @show([])
     :help => help_text.lines().map(text => copy text)
@@ -146,9 +152,19 @@ fn Session.is_computers_turn(self) -> Bool {
 fn Session.play(edit self, move: Move) -> List<Text> {
   before = copy @game
   outcome = @game.play(move)
-  turn = Turn { before, move, points: outcome.points() }
+  turn = Turn { before, rng: @rng, move, points: outcome.points() }
   @history.push(turn)
   report(@tell(turn, "plays"), outcome)
+}
+
+fn Session.undo(edit self) -> List<Text> {
+  latest = @history.find_last_where(turn => @controller(turn.before.to_move()) == :human)
+    else return ["There's no move to take back."]
+
+  undone = @history.split_off(latest)
+  @game = undone[0].before
+  @rng = undone[0].rng
+  @show(undone.reversed().map(turn => @tell(turn, "takes back")))
 }
 
 fn Session.list_history(self) -> List<Text> {

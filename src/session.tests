@@ -396,3 +396,86 @@ test "history repeats each move's report, with the scores that the game then had
     expect session.respond("history") == expected + [session.prompt()]
   }
 }
+
+test "undo takes back a move and the reply, newest first, until there's none left" {
+  var session = dealt(3, :human, :computer)
+  for line in ["e5", "c1"] { _ = session.respond(line) }
+  lines = session.respond("undo")
+  expect lines[..=picture_height] == [""] + picture.draw(board_with(ruby: "a1", aqua: "e5"), :plain)
+  expect lines[picture_height + 1..] == [
+    "Computer takes back ruby on b1",
+    "Player takes back ruby on c1",
+    "Player       2   tube ready    () () <> <> () [] () () () [] []",
+    "Computer     2   tube ready    () () () () <> [] () [] <> [] []",
+    "Player, turn 2 of 12: where does your ruby () go?",
+  ]
+
+  expect session.respond("u")[picture_height + 1..picture_height + 3]
+    == ["Computer takes back ruby on a1", "Player takes back aqua on e5"]
+  expect session.respond("undo")
+    == ["There's no move to take back.", "Player, turn 1 of 12: where does your aqua [] go?"]
+}
+
+test "the computer's opening move can't be taken back" {
+  var session = dealt(1, :computer, :human)
+  _ = session.start()
+  before = copy session.game
+  expect session.respond("undo")[0] == "There's no move to take back."
+  expect session.game == before
+}
+
+test "between two people, undo takes back one move, and a tumble gives back the tube" {
+  var session = dealt(11, :human, :human)
+  for line in ["h2", "i1", "turn bottom"] { _ = session.respond(line) }
+  expect session.respond("undo")[picture_height + 1..] == [
+    "Player 1 takes back a tumble to the bottom",
+    "Player 1     0   tube ready    () [] [] () [] [] <> () <> () ()",
+    "Player 2     2   tube ready    () <> [] () [] <> [] () () [] ()",
+    "Player 1, turn 2 of 12: where does your ruby () go?",
+  ]
+
+  _ = session.respond("turn left")
+  expect session.respond("undo")[picture_height + 1] == "Player 1 takes back a tumble to the left"
+  _ = session.respond("turn bottom")
+  expect session.respond("history")[..3] == [
+    "1. Player 1 plays ruby on h2: 0 points (0 to 0)",
+    "2. Player 2 plays ruby on i1: 2 points (0 to 2)",
+    "3. Player 1 plays a tumble to the bottom: 2 points (2 to 2)",
+  ]
+}
+
+// The easy computer has the most ties to break, so it shows best whether it would play the same.
+fn easy_game(seed: Int, first: Controller, second: Controller) -> Session {
+  var session = dealt(seed, first, second)
+  session.setup.level = :easy
+  _ = session.start()
+  session
+}
+
+const pairings: List<(Controller, Controller)> = [
+  (:human, :computer),
+  (:computer, :human),
+  (:human, :human),
+]
+
+test "a game with undos is answered like one that's played straight through" {
+  (first, second) = each(pairings)
+  seed = each(0..5)
+  var rng = random.new(seed), session = easy_game(seed, first, second)
+
+  // These are the sessions at each prompt so far, and none has seen an undo.
+  var straight: List<Session> = [session]
+  while not session.is_finished() {
+    if rng.below(3) == 0 {
+      _ = session.respond("undo")
+      if straight.size > 1 { _ = straight.pop() }
+      continue
+    }
+
+    var expected = copy straight[straight.size - 1]
+    (move, _) = rng.choice(try_every_move(expected.game)) else panic("there's no move")
+    expect move_at(:easy, session) == move_at(:easy, expected)
+    for line in ["look", "history", move] { expect session.respond(line) == expected.respond(line) }
+    straight.push(expected)
+  }
+}
