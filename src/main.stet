@@ -1,12 +1,11 @@
 // Reads the options, and passes lines between the terminal and the session.
 import cli
 import io
-import random
 import terminal
 import ./computer { Level }
-import ./game { Game }
 import ./picture { Style }
-import ./session { Controller, Session, Setup }
+import ./record { Controller, Setup }
+import ./session { Session }
 
 type ColorChoice = auto | always | off
 
@@ -41,16 +40,8 @@ fn print_lines(lines: [Text]) {
 
 fn run(options: Options) {
   deal = options.deal else Random.below(1_000_000)
-  var rng = random.new(deal)
-  game = Game.deal(edit rng)
-  setup = Setup {
-    first: options.first,
-    second: options.second,
-    level: options.level,
-    style: choose_style(options.color),
-  }
-
-  var session = Session(game, setup, rng)
+  setup = Setup { deal, first: options.first, second: options.second, level: options.level }
+  var session = Session(setup, choose_style(options.color))
 
   Console.print("Beads Among Three Mirrors, deal {deal}")
   Console.print("Make rings of six and rows of five in one color. Reflections count.")

@@ -1,6 +1,8 @@
 // These tests run the real main on a simulated machine.
+import random
 import server/scenarios { becomes_true, run_command, start_command }
 import ./command
+import ./game { Game }
 
 fn with_tool(scene: fn()) { scenarios.run(main, autostart: false, scene) }
 

@@ -1,14 +1,11 @@
 // A game as its players see it. It takes the lines that they type, and returns the lines to print.
 import random
 import ./command
-import ./computer { Level }
+import ./computer
 import ./game { Game, Move, Outcome, Refusal, Seat }
 import ./mirrors
 import ./picture { Style }
-
-pub type Controller = human | computer
-
-pub data Setup { first: Controller, second: Controller, level: Level, style: Style }
+import ./record { Controller, Setup }
 
 // A move that stands, and the points that it earned. An undo goes back to `before` and `rng`.
 data Turn { before: Game, rng: random.Rng, move: Move, points: Int }
@@ -16,6 +13,7 @@ data Turn { before: Game, rng: random.Rng, move: Move, points: Int }
 pub type Session {
   pub readonly game: Game,
   setup: Setup,
+  style: Style,
   rng: random.Rng,  // This breaks the computer's ties.
   history: List<Turn> = [],
   has_quit: Bool = false,
@@ -30,8 +28,9 @@ table explain(refusal: Refusal) -> Str {
   :nothing_tumbles => "No loose bead would fall that way."
 }
 
-pub fn Session.new(game: Game, setup: Setup, rng: random.Rng) -> Session {
-  Session { game, setup, rng }
+pub fn Session.new(setup: Setup, style: Style) -> Session {
+  (game, rng) = setup.opening()
+  Session { game, setup, style, rng }
 }
 
 pub fn Session.is_finished(self) -> Bool { @has_quit or @game.is_over() }
@@ -46,14 +45,10 @@ spec fn Session.leaves_people_as_in(self, before: Game) -> Bool {
   }
 }
 
-spec fn Setup.is_person(self, seat: Seat) -> Bool {
-  (seat == :first and @first == :human) or (seat == :second and @second == :human)
-}
-
 // Plays until a person has to move. If nobody does, that's the whole game.
 pub fn Session.start(edit self) -> List<Text> {
   claim @leaves_people_as_in(old @game) and @awaits_person()
-  claim @setup == old @setup and @has_quit == old @has_quit
+  claim @setup == old @setup and @style == old @style and @has_quit == old @has_quit
 
   var lines = @advance([])
   if not @is_finished() { lines.push(@prompt()) }
@@ -68,7 +63,7 @@ pub fn Session.respond(edit self, line: Str) -> List<Text> {
     @game == old @game and identical(@rng, old @rng)
   }
 
-  claim @setup == old @setup
+  claim @setup == old @setup and @style == old @style
 
   // A person's allowed move is made, takes one turn, and earns what its preview said.
   spec mover = (old @game).to_move()
@@ -181,7 +176,7 @@ fn Session.list_history(self) -> List<Text> {
 
 fn Session.preview(self, move: Move) -> List<Text> {
   outcome = @game.preview(move)
-  picture.draw(outcome.board, @setup.style) + report("Preview of {describe(@game, move)}", outcome)
+  picture.draw(outcome.board, @style) + report("Preview of {describe(@game, move)}", outcome)
 }
 
 fn Session.list_moves(self) -> List<Text> {
@@ -228,7 +223,7 @@ fn report(heading: Str, outcome: Outcome) -> List<Text> {
 
 fn Session.show(self, news: [Text]) -> List<Text> {
   var lines: List<Text> = [""]
-  lines.append(picture.draw(@game.board, @setup.style))
+  lines.append(picture.draw(@game.board, @style))
   lines.extend(news)
   for seat in Seat.all { lines.push(@standing(seat)) }
   if @game.is_over() { lines.push(@verdict()) }
@@ -250,7 +245,7 @@ fn Session.standing(self, seat: Seat) -> Text {
   score = "{@name(seat).pad_end(10)} {"{player.score}".pad_start(3)}"
   if @game.is_over() { return score }
   tube = if player.has_turned { "tube turned" } else { "tube ready " }
-  beads = player.string[player.placed..].map(color => @setup.style.bead(color, false))
+  beads = player.string[player.placed..].map(color => @style.bead(color, false))
   "{score}   {tube}   {beads.join(" ")}".trim_end()
 }
 
@@ -263,5 +258,5 @@ fn Session.prompt(self) -> Text {
   seat = @game.to_move()
   turn = "turn {@game.player(seat).turns_taken() + 1} of {game.turns_each}"
   color = @game.next_bead()
-  "{@name(seat)}, {turn}: where does your {color.name} {@setup.style.bead(color, false)} go?"
+  "{@name(seat)}, {turn}: where does your {color.name} {@style.bead(color, false)} go?"
 }

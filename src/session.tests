@@ -1,11 +1,10 @@
 import ./board { Color }
+import ./computer { Level }
 import ./setup { board_with }
 import ./shapes
 
 fn dealt(seed: Int, first: Controller, second: Controller) -> Session {
-  var rng = random.new(seed)
-  game = Game.deal(edit rng)
-  Session(game, Setup { first, second, level: :normal, style: :plain }, rng)
+  Session(Setup { deal: seed, first, second, level: :normal }, :plain)
 }
 
 fn all_ruby() -> Session {
@@ -238,7 +237,7 @@ test "look and an empty line show the picture and the scores again" {
 
 test "in color, the picture, a preview, the strings and the prompt are all colored" {
   var session = all_ruby()
-  session.setup.style = :colored
+  session.style = :colored
   expected = picture.draw(board_with(ruby: "e3"), :colored)
   expect session.respond("preview e3")[..picture_height] == expected
 
