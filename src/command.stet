@@ -9,11 +9,13 @@ pub type Command =
   | hint
   | undo
   | history
+  | save(name: Text)
   | look
   | help
   | quit
 
-// Returns none if the line isn't a command. Capitals and extra spaces don't matter.
+// Returns none if the line isn't a command. Capitals and extra spaces don't matter, except that a
+// file's name keeps its capitals.
 pub fn parse(line: Str) -> Command? {
   lowered = line.lower_ascii()
   words = lowered.words().list()
@@ -22,6 +24,7 @@ pub fn parse(line: Str) -> Command? {
     ["hint"] => :hint
     ["undo" | "u"] => :undo
     ["history"] => :history
+    ["save", _] => :save(try line.words().last())
     [] | ["look"] => :look
     ["help" | "rules" | "?"] => :help
     ["quit" | "q" | "exit"] => :quit
@@ -64,3 +67,5 @@ test parse {
 
 expect parse("  Place\tA1 ") == :play(:place(0))
 expect parse(each("z9", "turn", "turn up", "preview", "a1 b1", "p p a1", "é1")) is none
+expect parse(" SAVE  Mine.txt ") == :save("Mine.txt")
+expect parse(each("save", "save my game")) is none

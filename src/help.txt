@@ -25,5 +25,6 @@ straight toward the mirror that you choose, and you score any shapes they make.
   hint           ask what the computer would play
   undo           take back the latest move by a person, and any reply (also: u)
   history        list the moves so far, with the scores after each
+  save NAME      keep the game from now on in a new file in this folder
   look           show the picture again
   quit           leave the game

@@ -1,11 +1,13 @@
 // A game as its players see it. It takes the lines that they type, and returns the lines to print.
+// If the game has a file, it keeps that up to date.
 import random
 import ./command
 import ./computer
 import ./game { Game, Move, Outcome, Refusal, Seat }
+import ./game_file { GameFile }
 import ./mirrors
 import ./picture { Style }
-import ./record { Controller, Setup }
+import ./record { Controller, Record, Setup }
 
 // A move that stands, and the points that it earned. An undo goes back to `before` and `rng`.
 data Turn { before: Game, rng: random.Rng, move: Move, points: Int }
@@ -16,6 +18,7 @@ pub type Session {
   style: Style,
   rng: random.Rng,  // This breaks the computer's ties.
   history: List<Turn> = [],
+  file: GameFile? = none,
   has_quit: Bool = false,
 }
 
@@ -107,6 +110,7 @@ fn Session.obey(edit self, line: Str) -> List<Text> {
     :hint => @hint()
     :undo => @undo()
     :history => @list_history()
+    :save(name) => [@save(name)]
     :look => @show([])
     :help => help_text.lines().map(text => copy text)
     :quit => {
@@ -129,7 +133,7 @@ fn Session.advance(edit self, take news: List<Text>) -> List<Text> {
     if @is_computers_turn() { lines.append(@show(replace(edit unshown, []))) }
   }
 
-  lines + @show(unshown)
+  lines + @show(unshown) + @write_warning()
 }
 
 fn Session.controller(self, seat: Seat) -> Controller {
@@ -149,6 +153,7 @@ fn Session.play(edit self, move: Move) -> List<Text> {
   outcome = @game.play(move)
   turn = Turn { before, rng: @rng, move, points: outcome.points() }
   @history.push(turn)
+  @write_file()
   report(@tell(turn, "plays"), outcome)
 }
 
@@ -159,8 +164,30 @@ fn Session.undo(edit self) -> List<Text> {
   undone = @history.split_off(latest)
   @game = undone[0].before
   @rng = undone[0].rng
-  @show(undone.reversed().map(turn => @tell(turn, "takes back")))
+  @write_file()
+  @show(undone.reversed().map(turn => @tell(turn, "takes back"))) + @write_warning()
 }
+
+fn Session.record(self) -> Record {
+  Record { setup: @setup, moves: @history.map(turn => turn.move) }
+}
+
+fn Session.save(edit self, name: Str) -> Text {
+  // A name fills only one part of a path, so this fails if it has a slash.
+  @file = game_file.create("./{name}", name, @record()) catch _ { return cant_save(name) }
+  "Saving to {name}."
+}
+
+fn Session.write_file(edit self) {
+  current = @record()
+  if edit @file is some(file) { file.write(current) }
+}
+
+fn Session.write_warning(self) -> List<Text> {
+  if @file is some(file) and file.last_write_failed { [cant_save(file.name)] } else { [] }
+}
+
+fn cant_save(name: Str) -> Text { "Can't save to {name}." }
 
 fn Session.list_history(self) -> List<Text> {
   if @history.is_empty() { return ["No moves yet."] }

@@ -1,7 +1,11 @@
+import io
+import system { FakeDisk }
 import ./board { Color }
 import ./computer { Level }
 import ./setup { board_with }
 import ./shapes
+
+with Fs, Disk, FileInfo, FileControl = FakeDisk.new()
 
 fn dealt(seed: Int, first: Controller, second: Controller) -> Session {
   Session(Setup { deal: seed, first, second, level: :normal }, :plain)
@@ -477,4 +481,69 @@ test "a game with undos is answered like one that's played straight through" {
     for line in ["look", "history", move] { expect session.respond(line) == expected.respond(line) }
     straight.push(expected)
   }
+}
+
+const deal_3 = "deal 3\nfirst human\nsecond computer\nlevel normal\n"
+
+test "no file is touched until save, which keeps the game there after each move and undo" {
+  var session = dealt(3, :human, :computer)
+  for line in ["e3", "undo", "e5"] { _ = session.respond(line) }
+  expect Fs.files.is_empty()
+
+  expect session.respond("SAVE Mine.txt")
+    == ["Saving to Mine.txt.", "Player, turn 2 of 12: where does your ruby () go?"]
+  expect io.read_text("Mine.txt") == "{deal_3}e5\na1\n"
+  _ = session.respond("c1")
+  expect io.read_text("Mine.txt") == "{deal_3}e5\na1\nc1\nb1\n"
+  for _ in 0..2 { _ = session.respond("undo") }
+  expect io.read_text("Mine.txt") == deal_3 and Fs.files.size == 1
+}
+
+test "a second save leaves the first file as it stands" {
+  var session = dealt(3, :human, :computer)
+  for line in ["save one", "e5", "save two", "c1"] { _ = session.respond(line) }
+  expect io.read_text("one") == "{deal_3}e5\na1\n"
+  expect io.read_text("two") == "{deal_3}e5\na1\nc1\nb1\n"
+}
+
+test "a save that's refused changes nothing, so the game is still kept where it was" {
+  io.make_folders("old")
+  io.save("notes", "Buy more beads.\n")
+  Fs.denied = ["locked"]
+  var session = dealt(3, :human, :computer)
+  _ = session.respond("save mine")
+  before = copy Fs.files
+
+  name =
+    each("notes", "mine", "old", "old/new", "./new", "/new", "new/", ".", "..", "locked", "a\0")
+  expect session.respond("save {name}") == ["Can't save to {name}.", session.prompt()]
+  expect Fs.files == before
+  _ = session.respond("e5")
+  expect io.read_text("mine") == "{deal_3}e5\na1\n"
+}
+
+test "a write that fails is reported once, after the standings, and play goes on" {
+  var session = dealt(3, :human, :computer), unsaved = dealt(3, :human, :computer)
+  _ = session.respond("save mine")
+  Fs.denied = ["mine"]
+  for line in ["e5", "c1", "undo"] {
+    var expected = unsaved.respond(line)
+    expected.insert(expected.size - 1, "Can't save to mine.")
+    expect session.respond(line) == expected
+  }
+
+  Fs.denied = []
+  expect io.read_text("mine") == deal_3
+  for line in ["look", "e5", "c1"] { expect session.respond(line) == unsaved.respond(line) }
+  expect io.read_text("mine") == "{deal_3}e5\na1\nc1\nb1\n"
+}
+
+test "if the last move can't be written, that's said after the result" {
+  var session =
+    after_typing(List.filled_by(23, cell => mirrors.cell_name(cell)).map(name => name[..]))
+  _ = session.respond("save mine")
+  Fs.free_bytes = 0
+  lines = session.respond("e5")
+  expect lines.last_items(2) == [session.verdict(), "Can't save to mine."]
+  expect session.is_finished()
 }
