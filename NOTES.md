@@ -1,7 +1,9 @@
 # Notes
 
 ## Open questions
-None.
+- **Should `--game` follow a link that leads out of the current folder?** It doesn't: that's an error,
+  and the file's real path has to be given. `save` needs the right to edit the current folder, and
+  Stet's limits then keep links there from leading out. Only `may edit anything` would lift that.
 
 ## Rules that must always hold
 1. Every bead that I see is a true reflection of one in the triangle.

@@ -1,7 +1,7 @@
 // The computer player. It searches only the moves of the triangle, and judges them by the game's
 // own scoring, which counts the shapes of the whole reflected picture.
 import random
-import ./game { Game, Move, Seat }
+import ./game { Game, Move, Outcome, Seat }
 
 // `depth` is how many moves it looks at, counting its own.
 pub table Level | depth: Int {
@@ -22,8 +22,7 @@ const unbeatable = 1_000_000
 pub fn choose_move(game: Game, level: Level, edit rng: random.Rng) -> Move {
   require not game.is_over()
 
-  var choices = game.choices()
-  rng.shuffle(edit choices)
+  var choices = shuffled_choices(game, edit rng)
   choices.sort_by(((_, outcome)) => -outcome.points())
 
   var best: Move? = none, best_value = -unbeatable
@@ -36,6 +35,15 @@ pub fn choose_move(game: Game, level: Level, edit rng: random.Rng) -> Move {
   }
 
   best else panic("a game that isn't over has a move")
+}
+
+// Uses up the random numbers that choosing a move would, without the search.
+pub fn skip_choice(game: Game, edit rng: random.Rng) { _ = shuffled_choices(game, edit rng) }
+
+fn shuffled_choices(game: Game, edit rng: random.Rng) -> List<(Move, Outcome)> {
+  var choices = game.choices()
+  rng.shuffle(edit choices)
+  choices
 }
 
 // Negamax with alpha-beta pruning. It returns the game's value to the player to move, or `low` or

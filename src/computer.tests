@@ -96,3 +96,13 @@ test "once the game is over, only the scores count, and not an unused tube" {
   expect game.second.has_turned and not game.first.has_turned
   expect judge(game) == game.first.score - game.second.score
 }
+
+test "skipping a choice uses up the same random numbers as making it" {
+  var rng = random.new(each(0..3))
+  (level, moves) = each((Level.easy, 0), (Level.normal, 9), (Level.hard, 20), (Level.hard, 23))
+  game = random_position(edit rng, moves)
+  var skipped = copy rng
+  skip_choice(game, edit skipped)
+  _ = choose_move(game, level, edit rng)
+  expect skipped.next() == rng.next()
+}

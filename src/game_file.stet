@@ -18,6 +18,17 @@ pub fn create(path: Path, name: Str, game: Record) -> GameFile {
   GameFile { path, name, own_contents: [contents] }
 }
 
+// Returns none if there's no such file.
+pub fn open(path: Path, name: Str) -> (GameFile, Record)? {
+  found = try io.stat(path)
+
+  // A pipe or a device can't keep a game, and reading one may never end.
+  if found.kind is not :file | :folder { fail io.error(path, :not_file) }
+  contents = io.read(path)
+  game = record.parse(contents.utf8_lossy())
+  (GameFile { path, name, own_contents: [contents] }, game)
+}
+
 // Brings the file up to date, or else sets `last_write_failed`.
 pub fn GameFile.write(edit self, game: Record) {
   contents = game.spell().into_bytes()

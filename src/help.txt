@@ -28,3 +28,6 @@ straight toward the mirror that you choose, and you score any shapes they make.
   save NAME      keep the game from now on in a new file in this folder
   look           show the picture again
   quit           leave the game
+
+Start with --game FILE to keep a game in FILE, or to resume the one it holds.
+The file is written after each move or undo, so you can quit at any prompt.

@@ -1,21 +1,24 @@
 // Reads the options, and passes lines between the terminal and the session.
 import cli
 import io
+import system
 import terminal
 import ./computer { Level }
+import ./game_file
 import ./picture { Style }
-import ./record { Controller, Setup }
+import ./record { Controller, Record, Setup }
 import ./session { Session }
 
 type ColorChoice = auto | always | off
 
 // Beads Among Three Mirrors: a placement game inside a kaleidoscope.
 data Options {
-  first: Controller = :human,      // who moves first
-  second: Controller = :computer,  // who moves second
-  level: Level = :normal,          // how well the computer plays
-  deal: Int?,                      // play this numbered deal of the beads, not a random one
-  color: ColorChoice = :auto,      // whether to print in color
+  first: Controller?,          // who moves first: human by default
+  second: Controller?,         // who moves second: computer by default
+  level: Level?,               // how well the computer plays: normal by default
+  deal: Int?,                  // play this numbered deal of the beads, not a random one
+  game: cli.File?,             // keep the game in this file, and resume it if the file exists
+  color: ColorChoice = :auto,  // whether to print in color
 }
 
 Options is cli.Cli {
@@ -23,6 +26,7 @@ Options is cli.Cli {
   second as "--second",
   level as "--level",
   deal as "--deal N",
+  game as "--game FILE",
   color as "--color"
 }
 
@@ -38,14 +42,60 @@ fn print_lines(lines: [Text]) {
   for line in lines { Console.print(line) }
 }
 
-fn run(options: Options) {
-  deal = options.deal else Random.below(1_000_000)
-  setup = Setup { deal, first: options.first, second: options.second, level: options.level }
-  var session = Session(setup, choose_style(options.color))
+// An option that was given takes the place of the setting in `other`.
+fn Options.setup(self, other: Setup) -> Setup {
+  Setup {
+    deal: @deal else other.deal,
+    first: @first else other.first,
+    second: @second else other.second,
+    level: @level else other.level,
+  }
+}
 
-  Console.print("Beads Among Three Mirrors, deal {deal}")
+fn Options.new_setup(self) -> Setup {
+  @setup(Setup { deal: Random.below(1_000_000), first: :human, second: :computer, level: :normal })
+}
+
+// The options that disagree with a saved game, such as "--level hard".
+data Disagreement { options: List<Text> }
+
+Disagreement is Shown {
+  fn text(self) -> LogLine {
+    "the saved game wasn't played with {system.unquoted_line(@options.join(" or "))}"
+  }
+}
+
+fn Options.check_against(self, saved: Setup) {
+  differing = @setup(saved).spell().filter(setting => not saved.spell().has(setting))
+  if not differing.is_empty() {
+    fail Disagreement { options: differing.map(text => "--{text}") }
+  }
+}
+
+// Also returns the number of moves that were read, if the game was resumed.
+fn open_session(options: Options) -> (Session, Size?) {
+  style = choose_style(options.color)
+  named = options.game else return (Session(options.new_setup(), style), none)
+  if game_file.open(named.path(), named.text()) is some((file, saved)) {
+    options.check_against(saved.setup)
+    return (Session.from_file(file, saved, style), saved.moves.size)
+  }
+
+  fresh = Record { setup: options.new_setup() }
+  (Session.from_file(game_file.create(named.path(), named.text(), fresh), fresh, style), none)
+}
+
+fn run(options: Options) {
+  (opened, resumed_after) = open_session(options)
+  var session = opened
+
+  Console.print("Beads Among Three Mirrors, deal {session.setup.deal}")
   Console.print("Make rings of six and rows of five in one color. Reflections count.")
   Console.print("Type a cell's name, such as e3, or help for the rules and commands.")
+  if resumed_after is some(moves) {
+    Console.print("Resumed after {moves.with_noun("move", "moves")}.")
+  }
+
   print_lines(session.start())
 
   var input = io.stdin()

@@ -1,6 +1,8 @@
 // These tests run the real main on a simulated machine.
 import random
-import server/scenarios { becomes_true, run_command, start_command }
+import server/scenarios {
+  CommandResult, becomes_true, read_file, read_file_bytes, run_command, start_command, write_file,
+}
 import ./command
 import ./game { Game }
 
@@ -130,5 +132,109 @@ test "a terminal gets color, unless NO_COLOR or --color says otherwise" with sce
 test "a wrong option exits with 2" with scenarios {
   with_tool(() => {
     expect run_command(each("--deal x", "--color red", "extra")).exit_code == 2
+  })
+}
+
+const deal_3 = "deal 3\nfirst human\nsecond computer\nlevel normal\n"
+
+test "--game writes a new game at once, and has each move by the next prompt" with scenarios {
+  with_tool(() => {
+    process = start_command("--deal 3 --game g")
+    expect becomes_true(1s, () => process.stdout().contains("turn 1 of 12"))
+    expect read_file("g") == deal_3 and not process.stdout().contains("Resumed")
+    process.type_text("e5\n")
+    expect becomes_true(1s, () => process.stdout().contains("turn 2 of 12"))
+    process.signal(:kill)
+    expect read_file("g") == "{deal_3}e5\na1\n"
+  })
+}
+
+test "a resumed game says how many moves it had, and the computer moves if it's due"
+    with scenarios {
+  with_tool(() => {
+    (moves, said, after) = each(
+      ("", "Resumed after 0 moves.", ""),
+      ("E5", "Resumed after 1 move.", "e5\na1\n"),
+      ("E5\nA1", "Resumed after 2 moves.", "E5\nA1"),
+    )
+
+    write_file("g", deal_3 + moves)
+    lines = run_command("--game g").stdout.lines().map(line => copy line)
+    expect lines[0] == "Beads Among Three Mirrors, deal 3" and lines[3] == said
+    expect read_file("g") == deal_3 + after
+  })
+}
+
+test "two computers finish a resumed game as they would have" with scenarios {
+  with_tool(() => {
+    whole = run_command("--first computer --level easy --deal 7 --game g").stdout
+    finished = read_file("g") else panic("the game wasn't written")
+    expect finished.lines().size == 4 + 24
+
+    write_file("g", finished.lines()[..4 + each(0, 7, 23)].join("\n"))
+    expect whole.ends_with(run_command("--game g").stdout.lines()[4..].join("\n") + "\n")
+    expect read_file("g") == finished
+  })
+}
+
+test "options may repeat the file's settings, and one that differs is named" with scenarios {
+  with_tool(() => {
+    contents = "deal 3\nfirst computer\nsecond human\nlevel easy\n"
+    write_file("g", contents)
+    option = each("--deal 4", "--first human", "--second computer", "--level normal")
+    expect run_command("--game g {option}", input: "e3\n") == CommandResult {
+      exit_code: 2,
+      stderr: "beads: the saved game wasn't played with {option}\n",
+    }
+
+    expect read_file("g") == contents
+
+    same = "--deal 3 --first computer --second human --level easy"
+    expect run_command("--game g {same}").exit_code == 0
+  })
+}
+
+test "a file that isn't a game is left alone, and its wrong line is named" with scenarios {
+  with_tool(() => {
+    (contents, message) = each(
+      (concat([""]), "line 1: expected deal and a number"),
+      (concat(["deal 3\nfirst human\n"]), "line 3: expected second human or second computer"),
+      (concat([deal_3, [0xff]]), "line 5: expected a move, such as e3 or turn left"),
+      (
+        concat([
+          "deal 3\nfirst human\nsecond human\nlevel normal\n\ne3\nd2\nturn bottom\nf3\nturn left\nz9\n",
+        ]),
+        "line 10: expected a move that's allowed",
+      ),
+    )
+
+    write_file("g", contents)
+    expect run_command("--game g") == CommandResult { exit_code: 2, stderr: "beads: {message}\n" }
+    expect read_file_bytes("g") == contents
+  })
+}
+
+test "a file that can't be read or created is an error" with scenarios {
+  with_tool(() => {
+    write_file("folder/g", deal_3)
+    result = run_command("--game {each("folder", "missing/g", "folder/g/g")}")
+    expect result.exit_code == 2 and result.stdout == "" and result.stderr.starts_with("beads: ")
+  })
+}
+
+test "of two runs that move at once in one file, one keeps it and the other is told"
+    with scenarios {
+  with_tool(() => {
+    two_people = deal_3.replace("computer", "human")
+    write_file("g", two_people)
+    runs = [start_command("--game g"), start_command("--game g")]
+    expect becomes_true(1s, () => runs.all(run => run.stdout().contains("turn 1 of 12")))
+    moves = ["e5\ne4\n", "a1\nb1\n"]
+    for at, run in runs { run.type_text(moves[at] + "quit\n") }
+    for run in runs { expect run.wait_for_exit(5s) == 0 }
+
+    refusals = runs.map(run => run.stdout().count("Can't save to g."))
+    expect refusals.sorted() == [0, 2]
+    expect read_file("g") == two_people + moves[if refusals[0] == 0 { 0 } else { 1 }]
   })
 }

@@ -2,7 +2,7 @@
 // If the game has a file, it keeps that up to date.
 import random
 import ./command
-import ./computer
+import ./computer { Level }
 import ./game { Game, Move, Outcome, Refusal, Seat }
 import ./game_file { GameFile }
 import ./mirrors
@@ -14,7 +14,7 @@ data Turn { before: Game, rng: random.Rng, move: Move, points: Int }
 
 pub type Session {
   pub readonly game: Game,
-  setup: Setup,
+  pub readonly setup: Setup,
   style: Style,
   rng: random.Rng,  // This breaks the computer's ties.
   history: List<Turn> = [],
@@ -34,6 +34,17 @@ table explain(refusal: Refusal) -> Str {
 pub fn Session.new(setup: Setup, style: Style) -> Session {
   (game, rng) = setup.opening()
   Session { game, setup, style, rng }
+}
+
+// Plays the record's moves, which have to be allowed, and from then on keeps the game in `file`.
+pub fn Session.from_file(take file: GameFile, saved: Record, style: Style) -> Session {
+  var session = Session(saved.setup, style)
+  for move in saved.moves {
+    _ = session.play(move) catch _ { panic("a record's moves are checked as it's read") }
+  }
+
+  session.file = file
+  session
 }
 
 pub fn Session.is_finished(self) -> Bool { @has_quit or @game.is_over() }
@@ -128,7 +139,7 @@ fn Session.advance(edit self, take news: List<Text>) -> List<Text> {
 
   var lines = List<Text>(), unshown = news
   while @is_computers_turn() {
-    move = computer.choose_move(@game, @setup.level, edit @rng)
+    move = @choose_move(@setup.level)
     unshown.append(@play(move) catch _ { panic("the computer chooses a move that's allowed") })
     if @is_computers_turn() { lines.append(@show(replace(edit unshown, []))) }
   }
@@ -147,12 +158,20 @@ fn Session.is_computers_turn(self) -> Bool {
   not @game.is_over() and @controller(@game.to_move()) == :computer
 }
 
+// Only `play` uses up random numbers. So a hint doesn't change how the computer plays afterward,
+// and it makes no difference whether the computer's move was chosen or read from a file.
+fn Session.choose_move(self, level: Level) -> Move {
+  var rng = copy @rng
+  computer.choose_move(@game, level, edit rng)
+}
+
 // Makes the move, and returns the news of it.
 fn Session.play(edit self, move: Move) -> List<Text> {
   before = copy @game
   outcome = @game.play(move)
   turn = Turn { before, rng: @rng, move, points: outcome.points() }
   @history.push(turn)
+  if @controller(before.to_move()) == :computer { computer.skip_choice(before, edit @rng) }
   @write_file()
   report(@tell(turn, "plays"), outcome)
 }
@@ -219,10 +238,7 @@ fn Session.list_moves(self) -> List<Text> {
 
 fn Session.hint(self) -> List<Text> {
   if @game.is_over() { fail Refusal.game_over }
-
-  // Using a copy keeps a hint from changing how the computer plays afterward.
-  var rng = copy @rng
-  move = computer.choose_move(@game, :hard, edit rng)
+  move = @choose_move(:hard)
   report("Try {command.spell(move)}", @game.preview(move))
 }
 

@@ -1,7 +1,6 @@
 import io
 import system { FakeDisk }
 import ./board { Color }
-import ./computer { Level }
 import ./setup { board_with }
 import ./shapes
 
@@ -546,4 +545,39 @@ test "if the last move can't be written, that's said after the result" {
   lines = session.respond("e5")
   expect lines.last_items(2) == [session.verdict(), "Can't save to mine."]
   expect session.is_finished()
+}
+
+fn resumed(name: Str) -> Session {
+  (file, saved) = game_file.open("./{name}", name) else panic("{name} is missing")
+  Session.from_file(file, saved, :plain)
+}
+
+test "a game that's resumed at every prompt is answered like one that's played straight through" {
+  (first, second) = each(pairings)
+  seed = each(0..3)
+  var rng = random.new(seed), straight = easy_game(seed, first, second)
+  var saving = copy straight
+  _ = saving.respond("save game")
+  while not straight.is_finished() {
+    var session = resumed("game")
+    expect session.start() == straight.respond("look")
+    expect move_at(:easy, session) == move_at(:easy, straight)
+
+    (move, _) = rng.choice(try_every_move(straight.game)) else panic("there's no move")
+    for line in ["history", if rng.below(4) == 0 { "undo" } else { move[..] }] {
+      expect session.respond(line) == straight.respond(line)
+    }
+  }
+}
+
+test "a hint is the same after an undo or a resume" {
+  var session = late_game(each(telling_seeds))
+  session.setup.first = :computer
+  io.save("game", session.record().spell())
+  session = resumed("game")
+  hint = session.respond("hint")
+  for line in [command.spell(move_at(:easy, session)), "undo"] { _ = session.respond(line) }
+  expect session.respond("hint") == hint
+  session = resumed("game")
+  expect session.respond("hint") == hint
 }

@@ -1,0 +1,37 @@
+#!/bin/sh
+# Tries saved games on a real disk, with the built program, $PROGRAM.
+set -e
+
+# Runs the program, which has to exit with 2 and print only on standard error.
+is_refused() {
+  status=0
+  "$PROGRAM" "$@" < /dev/null > out 2> errors || status=$?
+  test "$status" = 2
+  test ! -s out
+  grep -q '^beads: ' errors
+}
+
+# The game may be outside the current folder, and a link to it stays a link.
+mkdir here
+(cd here && echo e5 | "$PROGRAM" --deal 3 --game ../game > ../out)
+ln -s game link
+echo c1 | "$PROGRAM" --game link > out
+test -L link
+test "$(tail -n +5 game | tr '\n' ' ')" = 'e5 a1 c1 b1 '
+
+# A link takes up its name, even if it leads nowhere.
+ln -s nowhere broken
+echo save broken | "$PROGRAM" > out
+grep -qxF "Can't save to broken." out
+test ! -e nowhere
+
+mkfifo pipe
+is_refused --game pipe
+is_refused --game /dev/zero
+
+# The longest game to resume, with a million blank lines before its last move.
+"$PROGRAM" --first computer --level hard --deal 1 --game whole > straight
+{ head -n 27 whole; yes '' | head -n 1000000; } > padded
+"$PROGRAM" --game padded > out
+cmp padded whole
+test "$(tail -n 20 out)" = "$(tail -n 20 straight)"
