@@ -31,3 +31,4 @@ straight toward the mirror that you choose, and you score any shapes they make.
 
 Start with --game FILE to keep a game in FILE, or to resume the one it holds.
 The file is written after each move or undo, so you can quit at any prompt.
+A finished game resumes for study, with undo, history and save.

@@ -19,6 +19,7 @@ pub type Session {
   rng: random.Rng,  // This breaks the computer's ties.
   history: List<Turn> = [],
   file: GameFile? = none,
+  is_studying: Bool = false,  // The game was over when it was resumed, and still is.
   has_quit: Bool = false,
 }
 
@@ -44,10 +45,11 @@ pub fn Session.from_file(take file: GameFile, saved: Record, style: Style) -> Se
   }
 
   session.file = file
+  session.is_studying = session.game.is_over()
   session
 }
 
-pub fn Session.is_finished(self) -> Bool { @has_quit or @game.is_over() }
+pub fn Session.is_finished(self) -> Bool { @has_quit or (@game.is_over() and not @is_studying) }
 
 // Nobody is left typing moves for the computer.
 spec fn Session.awaits_person(self) -> Bool { @game.is_over() or @setup.is_person(@game.to_move()) }
@@ -102,7 +104,8 @@ pub fn Session.respond(edit self, line: Str) -> List<Text> {
 
   // A line ends the session early only if it says to.
   claim @has_quit == (old @has_quit or command.parse(line) == :quit)
-  claim @is_finished() == (old @has_quit or command.parse(line) == :quit or @game.is_over())
+  claim @is_finished()
+    == (old @has_quit or command.parse(line) == :quit or (@game.is_over() and not old @is_studying))
 
   var lines = @obey(line) catch refusal { [copy explain(refusal)] }
   if not @is_finished() { lines.push(@prompt()) }
@@ -126,7 +129,7 @@ fn Session.obey(edit self, line: Str) -> List<Text> {
     :help => help_text.lines().map(text => copy text)
     :quit => {
       @has_quit = true
-      ["The game is left unfinished."]
+      if @game.is_over() { [] } else { ["The game is left unfinished."] }
     }
   }
 }
@@ -183,6 +186,7 @@ fn Session.undo(edit self) -> List<Text> {
   undone = @history.split_off(latest)
   @game = undone[0].before
   @rng = undone[0].rng
+  @is_studying = false
   @write_file()
   @show(undone.reversed().map(turn => @tell(turn, "takes back"))) + @write_warning()
 }
@@ -226,6 +230,7 @@ fn Session.preview(self, move: Move) -> List<Text> {
 }
 
 fn Session.list_moves(self) -> List<Text> {
+  if @game.is_over() { fail Refusal.game_over }
   scoring = @game.choices().filter(((_, outcome)) => outcome.points() > 0)
   if scoring.is_empty() { return ["No move scores right now."] }
   var lines = List<Text>()
@@ -298,6 +303,7 @@ fn Session.verdict(self) -> Text {
 }
 
 fn Session.prompt(self) -> Text {
+  if @game.is_over() { return "Type undo, history or quit." }
   seat = @game.to_move()
   turn = "turn {@game.player(seat).turns_taken() + 1} of {game.turns_each}"
   color = @game.next_bead()

@@ -581,3 +581,47 @@ test "a hint is the same after an undo or a resume" {
   session = resumed("game")
   expect session.respond("hint") == hint
 }
+
+const study_prompt = "Type undo, history or quit."
+
+fn studying(first: Controller, second: Controller) -> Session {
+  moves = "e5 i1 a1 b1 h2 c1 b2 d3 f1 c2 h1 c3 TURN d2 e2 f2 g1 e1 e4 f4 e3 d4 g2 g3"
+    .replace(" ", "\n")
+    .replace("TURN", "turn bottom")
+
+  io.save("done", "deal 5\nfirst {first.name}\nsecond {second.name}\nlevel normal\n{moves}\n")
+  resumed("done")
+}
+
+test "a finished game resumes for study, where there are no moves to ask about" {
+  var session = studying(:human, :human)
+  lines = session.start()
+  expect lines[picture_height + 1..]
+    == ["Player 1    22", "Player 2    25", "Player 2 wins, 25 to 22.", study_prompt]
+
+  expect session.respond(each("e3", "d1", "turn left", "preview d1", "moves", "hint"))
+    == ["The game is over.", study_prompt]
+  expect session.respond("look") == lines
+  expect session.respond("history")[23..]
+    == ["24. Player 2 plays ruby on g3: 0 points (22 to 25)", study_prompt]
+  expect session.respond("save again") == ["Saving to again.", study_prompt]
+  expect io.read("again") == io.read("done") and not session.is_finished()
+  expect session.respond("quit").is_empty() and session.is_finished()
+}
+
+test "after an undo, a studied game is under way again, and its last move ends it" {
+  (first, second) = each(pairings)
+  var session = studying(first, second)
+  expect session.respond("undo").last_items(1)[0].contains("turn 12 of 12")
+  expect resumed("done").history.size == if second == :human { 23 } else { 22 }
+
+  var quitting = copy session
+  expect quitting.respond("quit") == ["The game is left unfinished."]
+  expect session.respond("g3").last() == session.verdict() and session.is_finished()
+}
+
+test "a game between two computers can be studied, but has no move to take back" {
+  var session = studying(:computer, :computer)
+  expect session.respond("undo") == ["There's no move to take back.", study_prompt]
+  expect not session.is_finished()
+}
