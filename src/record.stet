@@ -22,6 +22,13 @@ pub spec fn Setup.is_person(self, seat: Seat) -> Bool {
   (seat == :first and @first == :human) or (seat == :second and @second == :human)
 }
 
+pub fn Setup.controller(self, seat: Seat) -> Controller {
+  match seat {
+    :first => @first
+    :second => @second
+  }
+}
+
 // The game before its first move, and the numbers that will break the computer's ties.
 pub fn Setup.opening(self) -> (Game, random.Rng) {
   var rng = random.new(@deal)

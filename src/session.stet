@@ -7,7 +7,7 @@ import ./game { Game, Move, Outcome, Refusal, Seat }
 import ./game_file { GameFile }
 import ./mirrors
 import ./picture { Style }
-import ./record { Controller, Record, Setup }
+import ./record { Record, Setup }
 
 // A move that stands, and the points that it earned. An undo goes back to `before` and `rng`.
 data Turn { before: Game, rng: random.Rng, move: Move, points: Int }
@@ -21,6 +21,47 @@ pub type Session {
   file: GameFile? = none,
   is_studying: Bool = false,  // The game was over when it was resumed, and still is.
   has_quit: Bool = false,
+}
+  // The game and the computer's random numbers are where the moves that stand lead from the deal.
+  claim identical(@setup.opening(), (@game_after(0), @rng_after(0)))
+  claim every at, turn in @history {
+    next_game(turn.before, turn.move) == @game_after(at + 1)
+      and identical(next_rng(turn.before, turn.rng, @setup), @rng_after(at + 1))
+  }
+
+  // The points in the history add up to the scores, now and after each earlier move.
+  claim every count in 0..=@history.size {
+    @game_after(count).first.score == points_of(:first, @history[..count])
+      and @game_after(count).second.score == points_of(:second, @history[..count])
+  }
+
+  claim if @is_studying { @game.is_over() }
+
+spec fn Session.game_after(self, moves: Int) -> Game {
+  if 0 <= moves < @history.size { @history[moves].before } else { @game }
+}
+
+spec fn Session.rng_after(self, moves: Int) -> random.Rng {
+  if 0 <= moves < @history.size { @history[moves].rng } else { @rng }
+}
+
+spec fn points_of(seat: Seat, turns: [Turn]) -> Int {
+  turns.sum(turn => if turn.before.to_move() == seat { turn.points } else { 0 })
+}
+
+fn next_game(game: Game, move: Move) -> Game? {
+  var next = game
+  _ = next.play(move) catch _ { return none }
+  next
+}
+
+// The random numbers after a move in `game`. They don't depend on which move it is.
+fn next_rng(game: Game, rng: random.Rng, setup: Setup) -> random.Rng {
+  claim if setup.is_person(game.to_move()) { identical(result, rng) }
+
+  var next = rng
+  if setup.controller(game.to_move()) == :computer { computer.skip_choice(game, edit next) }
+  next
 }
 
 const help_text: Str = embed "help.txt"
@@ -39,8 +80,13 @@ pub fn Session.new(setup: Setup, style: Style) -> Session {
 
 // Plays the record's moves, which have to be allowed, and from then on keeps the game in `file`.
 pub fn Session.from_file(take file: GameFile, saved: Record, style: Style) -> Session {
+  claim result.setup == saved.setup and result.moves() == saved.moves
+  claim not result.is_finished()
+
   var session = Session(saved.setup, style)
-  for move in saved.moves {
+  for at, move in saved.moves {
+    invariant session.moves() == saved.moves[..at]
+
     _ = session.play(move) catch _ { panic("a record's moves are checked as it's read") }
   }
 
@@ -61,10 +107,32 @@ spec fn Session.leaves_people_as_in(self, before: Game) -> Bool {
   }
 }
 
+spec fn Session.continues(self, earlier: [Turn]) -> Bool {
+  earlier.size <= @history.size and identical(@history[..earlier.size], earlier)
+}
+
+// The latest move by a person is gone, with the computer's replies and nothing else, and the game
+// and the computer are as they were before it. If no person has moved, nothing is taken back.
+spec fn Session.has_undone(self, before: Session) -> Bool {
+  kept = @history.size
+  kept <= before.history.size
+    and identical(@history, before.history[..kept])
+    and @game == before.game_after(kept)
+    and identical(@rng, before.rng_after(kept))
+    and if kept == before.history.size {
+      every turn in before.history { not @setup.is_person(turn.before.to_move()) }
+    } else {
+      every at in kept..before.history.size {
+        @setup.is_person(before.history[at].before.to_move()) == (at == kept)
+      }
+    }
+}
+
 // Plays until a person has to move. If nobody does, that's the whole game.
 pub fn Session.start(edit self) -> List<Text> {
   claim @leaves_people_as_in(old @game) and @awaits_person()
   claim @setup == old @setup and @style == old @style and @has_quit == old @has_quit
+  claim @continues(old @history)
 
   var lines = @advance([])
   if not @is_finished() { lines.push(@prompt()) }
@@ -76,9 +144,10 @@ pub fn Session.respond(edit self, line: Str) -> List<Text> {
   spec is_allowed_move =
     command.parse(line) is some(:play(move)) and (old @game).preview(move) returns _
   claim if not is_allowed_move and command.parse(line) != :undo {
-    @game == old @game and identical(@rng, old @rng)
+    @game == old @game and identical(@rng, old @rng) and identical(@history, old @history)
   }
 
+  claim if command.parse(line) == :undo { @has_undone(old self) }
   claim @setup == old @setup and @style == old @style
 
   // A person's allowed move is made, takes one turn, and earns what its preview said.
@@ -90,6 +159,12 @@ pub fn Session.respond(edit self, line: Str) -> List<Text> {
     Game.play(move: move) returned _
       and @game.player(mover).turns_taken() == was.turns_taken() + 1
       and @game.player(mover).score == was.score + previewed.points()
+  }
+
+  // It's added to the history, and so is any reply.
+  claim if command.parse(line) is some(:play(move)) and is_allowed_move {
+    spec count = (old @history).size
+    @continues(old @history) and @history.size > count and @history[count].move == move
   }
 
   // One person's line makes no move for another.
@@ -139,9 +214,12 @@ fn Session.obey(edit self, line: Str) -> List<Text> {
 fn Session.advance(edit self, take news: List<Text>) -> List<Text> {
   // The computer makes each move that's its own, and never a person's.
   claim @leaves_people_as_in(old @game) and @awaits_person()
+  claim @continues(old @history)
 
   var lines = List<Text>(), unshown = news
   while @is_computers_turn() {
+    invariant @leaves_people_as_in(old @game) and @continues(old @history)
+
     move = @choose_move(@setup.level)
     unshown.append(@play(move) catch _ { panic("the computer chooses a move that's allowed") })
     if @is_computers_turn() { lines.append(@show(replace(edit unshown, []))) }
@@ -150,15 +228,8 @@ fn Session.advance(edit self, take news: List<Text>) -> List<Text> {
   lines + @show(unshown) + @write_warning()
 }
 
-fn Session.controller(self, seat: Seat) -> Controller {
-  match seat {
-    :first => @setup.first
-    :second => @setup.second
-  }
-}
-
 fn Session.is_computers_turn(self) -> Bool {
-  not @game.is_over() and @controller(@game.to_move()) == :computer
+  not @game.is_over() and @setup.controller(@game.to_move()) == :computer
 }
 
 // Only `play` uses up random numbers. So a hint doesn't change how the computer plays afterward,
@@ -170,19 +241,46 @@ fn Session.choose_move(self, level: Level) -> Move {
 
 // Makes the move, and returns the news of it.
 fn Session.play(edit self, move: Move) -> List<Text> {
+  claim succeeds == (old @game).preview(move) returns _
+  claim if fails {
+    @game == old @game and identical(@rng, old @rng) and identical(@history, old @history)
+  }
+
+  // It's the game's own move, so it takes one turn, and only the mover gains.
+  claim if succeeds {
+    spec mover = (old @game).to_move()
+    spec was = (old @game).player(mover)
+    Game.play(move: move) returned _
+      and @game.player(mover).turns_taken() == was.turns_taken() + 1
+      and @game.player(mover).score == was.score + (old @game).preview(move).points()
+      and @game.player(mover.other()) == (old @game).player(mover.other())
+  }
+
+  // The move is added to the history, with all that's needed to take it back.
+  claim if succeeds {
+    spec points = (old @game).preview(move).points()
+    identical(@history, old @history + [Turn { before: old @game, rng: old @rng, move, points }])
+  }
+
   before = copy @game
   outcome = @game.play(move)
   turn = Turn { before, rng: @rng, move, points: outcome.points() }
   @history.push(turn)
-  if @controller(before.to_move()) == :computer { computer.skip_choice(before, edit @rng) }
+  @rng = next_rng(before, @rng, @setup)
   @write_file()
   report(@tell(turn, "plays"), outcome)
 }
 
 fn Session.undo(edit self) -> List<Text> {
-  latest = @history.find_last_where(turn => @controller(turn.before.to_move()) == :human)
+  claim @has_undone(old self)
+
+  // An undo never ends the session.
+  claim if @game.is_over() { (old @game).is_over() and @is_studying == old @is_studying }
+
+  latest = @history.find_last_where(turn => @setup.controller(turn.before.to_move()) == :human)
     else return ["There's no move to take back."]
 
+  prove next_game(@history[latest].before, @history[latest].move) is not none
   undone = @history.split_off(latest)
   @game = undone[0].before
   @rng = undone[0].rng
@@ -191,9 +289,9 @@ fn Session.undo(edit self) -> List<Text> {
   @show(undone.reversed().map(turn => @tell(turn, "takes back"))) + @write_warning()
 }
 
-fn Session.record(self) -> Record {
-  Record { setup: @setup, moves: @history.map(turn => turn.move) }
-}
+fn Session.moves(self) -> List<Move> { @history.map(turn => turn.move) }
+
+fn Session.record(self) -> Record { Record { setup: @setup, moves: @moves() } }
 
 fn Session.save(edit self, name: Str) -> Text {
   // A name fills only one part of a path, so this fails if it has a slash.
@@ -279,7 +377,7 @@ fn Session.show(self, news: [Text]) -> List<Text> {
 }
 
 fn Session.name(self, seat: Seat) -> Text {
-  kind = match @controller(seat) {
+  kind = match @setup.controller(seat) {
     :human => "Player"
     :computer => "Computer"
   }
@@ -308,4 +406,25 @@ fn Session.prompt(self) -> Text {
   turn = "turn {@game.player(seat).turns_taken() + 1} of {game.turns_each}"
   color = @game.next_bead()
   "{@name(seat)}, {turn}: where does your {color.name} {@style.bead(color, false)} go?"
+}
+
+// Sessions with the same settings and moves have the same game and random numbers, whether they got
+// there by undos, from a file or by playing straight through.
+pub proof fn same_moves_same_game(one: Session, other: Session) {
+  require one.setup == other.setup and one.moves() == other.moves()
+  claim one.game == other.game and identical(one.rng, other.rng)
+
+  agree_after(one, other, one.history.size)
+}
+
+proof fn agree_after(one: Session, other: Session, count: Int) {
+  require one.setup == other.setup and one.moves() == other.moves()
+  require 0 <= count <= one.history.size
+  claim one.game_after(count) == other.game_after(count)
+  claim identical(one.rng_after(count), other.rng_after(count))
+
+  if count > 0 {
+    agree_after(one, other, count - 1)
+    prove one.moves()[count - 1] == other.moves()[count - 1]
+  }
 }

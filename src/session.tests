@@ -1,6 +1,7 @@
 import io
 import system { FakeDisk }
 import ./board { Color }
+import ./record { Controller }
 import ./setup { board_with }
 import ./shapes
 
