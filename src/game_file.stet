@@ -13,6 +13,8 @@ pub type GameFile {
 
 // Fails if anything has that name already.
 pub fn create(path: Path, name: Str, game: Record) -> GameFile {
+  claim never uses files except [io.save_new]
+
   contents = game.spell().into_bytes()
   io.save_new(path, contents)
   GameFile { path, name, own_contents: [contents] }
@@ -20,6 +22,8 @@ pub fn create(path: Path, name: Str, game: Record) -> GameFile {
 
 // Returns none if there's no such file.
 pub fn open(path: Path, name: Str) -> (GameFile, Record)? {
+  claim never uses files except [files.read]
+
   found = try io.stat(path)
 
   // A pipe or a device can't keep a game, and reading one may never end.

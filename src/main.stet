@@ -9,6 +9,9 @@ import ./picture { Style }
 import ./record { Controller, Record, Setup }
 import ./session { Session }
 
+// Files are only written by the two calls that put a whole file in place at once.
+claim never uses files except [files.read, io.save_new, io.update]
+
 type ColorChoice = auto | always | off
 
 // Beads Among Three Mirrors: a placement game inside a kaleidoscope.
