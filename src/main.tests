@@ -1,7 +1,8 @@
 // These tests run the real main on a simulated machine.
 import random
 import server/scenarios {
-  CommandResult, becomes_true, read_file, read_file_bytes, run_command, start_command, write_file,
+  CommandResult, becomes_true, check_all_or_nothing, read_file, read_file_bytes, run_command,
+  start_command, write_file,
 }
 import ./command
 import ./game { Game }
@@ -236,5 +237,16 @@ test "of two runs that move at once in one file, one keeps it and the other is t
     refusals = runs.map(run => run.stdout().count("Can't save to g."))
     expect refusals.sorted() == [0, 2]
     expect read_file("g") == two_people + moves[if refusals[0] == 0 { 0 } else { 1 }]
+  })
+}
+
+// Play goes on after a disk's error, which this check would count as a loss, so those errors are
+// tried in game_file.tests.
+test "a kill or a power cut leaves the file with a move or without it" with scenarios {
+  with_tool(() => {
+    write_file("g", deal_3.replace("computer", "human"))
+
+    // Resuming only reads, so it doesn't sync a move that a killed run wrote but never showed.
+    check_all_or_nothing("--game g", input: "e3\n", except: [:error], second_run_lasts: false)
   })
 }
