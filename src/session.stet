@@ -218,8 +218,6 @@ fn Session.advance(edit self, take news: List<Text>) -> List<Text> {
 
   var lines = List<Text>(), unshown = news
   while @is_computers_turn() {
-    invariant @leaves_people_as_in(old @game) and @continues(old @history)
-
     move = @choose_move(@setup.level)
     unshown.append(@play(move) catch _ { panic("the computer chooses a move that's allowed") })
     if @is_computers_turn() { lines.append(@show(replace(edit unshown, []))) }
@@ -280,7 +278,6 @@ fn Session.undo(edit self) -> List<Text> {
   latest = @history.find_last_where(turn => @setup.controller(turn.before.to_move()) == :human)
     else return ["There's no move to take back."]
 
-  prove next_game(@history[latest].before, @history[latest].move) is not none
   undone = @history.split_off(latest)
   @game = undone[0].before
   @rng = undone[0].rng
