@@ -39,9 +39,28 @@ wherever they appear, so a bead beside a mirror can complete a shape with itself
     tmp/main --second human             # two people
     tmp/main --first computer           # watch the computer play itself
     tmp/main --deal 3                   # type e5 and then c1 to get the picture above
+    tmp/main --game mine.txt            # keep the game in a file, or resume the one that's there
 
 Type a cell's name, such as `e3`, or `turn left`, `turn right` or `turn bottom`. Put `preview` before
 a move to see its picture and points first. There are also `moves`, `hint`, `look`, `help` and `quit`.
+
+`undo` (or `u`) takes back the latest move by a person, with any reply by the computer, and can be
+repeated. `history` lists the moves that stand, with the scores after each.
+
+## Saved games
+Start with `--game FILE`, or type `save NAME` to make a new file in the current folder. The file is
+then written after each move or undo, and `--game FILE` resumes it. A finished game resumes for
+study, with `undo` and `history`. You can write one by hand, as four settings and then the moves:
+
+    deal 3
+    first human
+    second computer
+    level normal
+    e5
+    a1
+
+If a write fails, or something else has changed the file, the game says `Can't save to NAME.` and
+goes on. You can then `save` under another name.
 
 ## The rules
 - Each player has a string of 12 beads, in plain view: 6 ruby `()`, 4 aqua `[]` and 2 gold `<>`.
@@ -77,8 +96,22 @@ a move to see its picture and points first. There are also `moves`, `hint`, `loo
   points. The computer takes each of its own turns and none of yours. No line ends the game before
   its last move, unless it says to quit. Reading a line as a command is only tested.
 - **Refusals.** A move is refused only if the game is over, the cell is taken, the player has turned
-  the tube already, or the tumble would change nothing. A line that isn't an allowed move changes
-  neither the game nor how the computer will play.
+  the tube already, or the tumble would change nothing. A line that isn't an allowed move or an
+  undo changes neither the game, its history nor how the computer will play.
+- **Undo.** It takes back the latest move by a person and the computer's replies, and nothing else.
+  The game is then as it was before that move. If no person has moved, it takes nothing back.
+- **Going on the same.** The position, and the random numbers that break the computer's ties, depend
+  only on the settings and the moves that stand, whether you got there by undos, by resuming or
+  by playing straight through. A resumed game has just the settings and moves that were read. It's
+  only tested that replies and hints depend on nothing else, and that a file is written after each
+  move and reads back as it was written.
+- **History.** Each move that you type and play is added to it. Each player's points in it add up to
+  their score, now and after every earlier move. Printing it is only tested.
+- **Files.** Opening a game only reads its file, and a new file is only made under a name that's free.
+  Files are written only by library calls that put a whole file in place at once. It's only tested
+  that a save survives a kill, a power cut or a failing disk, that a file that something else has
+  changed is left alone, and that no file is touched without `--game` or `save`. Another program's
+  change in the instant before a write can be missed.
 - **The winner.** The leader is whoever has the higher score, and nobody if the scores are equal.
   Announcing the result is only tested.
 

@@ -49,6 +49,7 @@ spec fn points_of(seat: Seat, turns: [Turn]) -> Int {
   turns.sum(turn => if turn.before.to_move() == seat { turn.points } else { 0 })
 }
 
+// Only claims use this. It returns none if the move isn't allowed.
 fn next_game(game: Game, move: Move) -> Game? {
   var next = game
   _ = next.play(move) catch _ { return none }
