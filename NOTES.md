@@ -1,9 +1,9 @@
 # Notes
 
 ## Open questions
-- **Should `--game` follow a link that leads out of the current folder?** It doesn't: that's an error,
-  and the file's real path has to be given. `save` needs the right to edit the current folder, and
-  Stet's limits then keep links there from leading out. Only `may edit anything` would lift that.
+- **Should `undo` also take back a change of level?** It doesn't, since that isn't a move, and someone
+  who asks for a gentler opponent and then takes back a blunder still wants one. So rule 7 is read as
+  playing straight to that point and choosing the latest level there.
 
 ## Rules that must always hold
 1. Every bead that I see is a true reflection of one in the triangle.
@@ -16,6 +16,10 @@
    the computer's replies and hints included.
 8. A saved game is never left half written, and saving never destroys a file that isn't this game's.
 9. The points in the history add up to the scores shown.
+10. Changing the level costs me no turn, and changes no bead, tube or score.
+11. Changing the level before anyone has moved gives the same game as starting with that `--level`.
+12. A link that leads out of the current folder is an error, so `--game` needs the file's real path.
+    The program gets no more access than it has: the file that `--game` names, and the current folder.
 
 ## Other rules
 - Nobody owns a color. Whoever completes a shape scores it.
@@ -31,11 +35,18 @@
 - Equal scores are a draw.
 - The computer looks 1, 2 or 6 moves ahead, by level. It sees only what a person sees.
 - A hint is the hard computer's move, whatever the level, and doesn't affect the game.
-- The same deal, options and moves always give the same game.
+- The same deal, options, moves and changes of level always give the same game.
 - An empty line shows the picture again. The end of input is the same as `quit`, and exits with 0.
 - A wrong option, or input that can't be read, exits with 2.
 - Color is used only on a terminal, and not if TERM is `dumb` or NO_COLOR is set and isn't empty,
   unless `--color` says otherwise.
+
+### Changing the level
+- `level` names the level, and `level easy`, `level normal` or `level hard` sets it, at any prompt,
+  even in study. From its next move on, the computer chooses as one started at that level would.
+- Anything else after `level` is answered with `Choose easy, normal or hard.` Between two people,
+  every `level` command is answered with `The computer isn't playing.` Neither changes anything.
+- It isn't a move, so `history` doesn't list it, and `undo` leaves the level as it was last set.
 
 ### Undo and history
 - `undo` takes back the latest move by a person, and any reply by the computer. It never takes back
@@ -44,8 +55,10 @@
 
 ### Saved games
 - Without `--game` or `save`, no file is touched.
-- The file is written when a new game begins, and after each move or undo. Resuming alone doesn't
-  rewrite it.
+- The file is written when a new game begins, after each move or undo, and whenever the level is set.
+  Resuming alone doesn't rewrite it.
+- The file's `level` is the one that was set last, so the game resumes at that level, and that's the
+  one that `--level` has to agree with. The file doesn't say what the level was before.
 - In a file, capitals, extra spaces, blank lines and CR LF don't matter. Any allowed move is played
   as written, even for the computer. It has to be spelled as `moves` spells it, so not `place e3`.
 - Anything else is an error that names the first wrong line, counting blank ones. If the file ends
@@ -58,6 +71,7 @@
 - `save NAME` only makes a new file, in the current folder, and leaves any earlier file as it stands.
   With no name, or more than one word, it isn't a command.
 - If a move or an undo leaves the file behind the game, `Can't save to NAME.` comes once, after the
-  standings and any result. Play goes on, and the next move or undo tries again.
+  standings and any result. If setting the level does, it comes after `The level is now …`, and the
+  level is still set. Play goes on, and the next move, undo or setting of the level tries again.
 - If something else changes the file during play, even a second run of the same game, it's no longer
   this game's, so writing to it fails. If the file is removed, it's made again.
