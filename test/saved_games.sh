@@ -19,6 +19,16 @@ echo c1 | "$PROGRAM" --game link > out
 test -L link
 test "$(tail -n +5 game | tr '\n' ' ')" = 'e5 a1 c1 b1 '
 
+# A link that leads out of the current folder is an error, and nothing out there is touched.
+cp game before
+ln -s ../game here/link
+ln -s .. here/up
+for path in link up/game up/new; do
+  (cd here && is_refused --game "$path")
+done
+cmp game before
+test ! -e new
+
 # A link takes up its name, even if it leads nowhere.
 ln -s nowhere broken
 echo save broken | "$PROGRAM" > out
