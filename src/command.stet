@@ -1,6 +1,9 @@
 // What a player can type.
+import ./computer { Level }
 import ./game { Move }
 import ./mirrors { Side }
+
+pub type LevelRequest = ask | set(Level) | unknown
 
 pub type Command =
   | play(Move)
@@ -9,6 +12,7 @@ pub type Command =
   | hint
   | undo
   | history
+  | level(LevelRequest)
   | save(name: Text)
   | look
   | help
@@ -24,6 +28,7 @@ pub fn parse(line: Str) -> Command? {
     ["hint"] => :hint
     ["undo" | "u"] => :undo
     ["history"] => :history
+    ["level", ..] => :level(parse_level(words[1..]))
     ["save", _] => :save(try line.words().last())
     [] | ["look"] => :look
     ["help" | "rules" | "?"] => :help
@@ -38,6 +43,14 @@ fn parse_move(words: [Str]) -> Move? {
     ["turn", side] => :turn(try Side.from_name(side))
     [name] | ["place", name] => :place(try mirrors.cell_named(name))
     else => none
+  }
+}
+
+fn parse_level(words: [Str]) -> LevelRequest {
+  match words {
+    [] => :ask
+    [name] if Level.from_name(name) is some(level) => :set(level)
+    else => :unknown
   }
 }
 
@@ -69,3 +82,7 @@ expect parse("  Place\tA1 ") == :play(:place(0))
 expect parse(each("z9", "turn", "turn up", "preview", "a1 b1", "p p a1", "é1")) is none
 expect parse(" SAVE  Mine.txt ") == :save("Mine.txt")
 expect parse(each("save", "save my game")) is none
+expect parse(each("level", " Level\t")) == :level(:ask)
+expect parse("  LEVEL   Hard ") == :level(:set(:hard))
+expect parse(each("level expert", "level easy hard", "level 2", "level e3")) == :level(:unknown)
+expect parse(each("easy", "levels", "leveleasy", "preview level")) is none

@@ -25,10 +25,12 @@ straight toward the mirror that you choose, and you score any shapes they make.
   hint           ask what the computer would play
   undo           take back the latest move by a person, and any reply (also: u)
   history        list the moves so far, with the scores after each
+  level          name the level that the computer plays at
+  level easy     change it from the computer's next move: easy, normal or hard
   save NAME      keep the game from now on in a new file in this folder
   look           show the picture again
   quit           leave the game
 
 Start with --game FILE to keep a game in FILE, or to resume the one it holds.
-The file is written after each move or undo, so you can quit at any prompt.
+It's written after each move, undo or new level, so you can quit at any prompt.
 A finished game resumes for study, with undo, history and save.

@@ -250,3 +250,27 @@ test "a kill or a power cut leaves the file with a move or without it" with scen
     check_all_or_nothing("--game g", input: "e3\n", except: [:error], second_run_lasts: false)
   })
 }
+
+test "a level that's typed before any move gives the same game and file as --level" with scenarios {
+  with_tool(() => {
+    (other, level) = each(("hard", "easy"), ("easy", "normal"))
+    cells = first_24_cells.replace(" ", "\n") + "\ne5\n"
+    started = run_command("--deal 2 --level {level} --game started", input: cells).stdout
+    changed =
+      run_command("--deal 2 --level {other} --game changed", input: "level {level}\n{cells}").stdout
+
+    prompt = "Player, turn 1 of 12: where does your ruby () go?\n"
+    expect changed.replace("The level is now {level}.\n{prompt}", "") == started
+    expect started.count(" plays ") == 24 and read_file("changed") == read_file("started")
+  })
+}
+
+test "a game resumes at the level that was set last, which --level has to agree with"
+    with scenarios {
+  with_tool(() => {
+    _ = run_command("--deal 3 --level normal --game g", input: "e5\nlevel easy\n")
+    expect run_command("--game g {each("", "--level easy")}", input: "level\n").stdout
+      .contains("The level is easy.")
+    expect run_command("--game g --level normal").exit_code == 2
+  })
+}

@@ -1,7 +1,7 @@
 // A game as its players see it. It takes the lines that they type, and returns the lines to print.
 // If the game has a file, it keeps that up to date.
 import random
-import ./command
+import ./command { LevelRequest }
 import ./computer { Level }
 import ./game { Game, Move, Outcome, Refusal, Seat }
 import ./game_file { GameFile }
@@ -200,6 +200,7 @@ fn Session.obey(edit self, line: Str) -> List<Text> {
     :hint => @hint()
     :undo => @undo()
     :history => @list_history()
+    :level(request) => @answer_level(request)
     :save(name) => [@save(name)]
     :look => @show([])
     :help => help_text.lines().map(text => copy text)
@@ -285,6 +286,19 @@ fn Session.undo(edit self) -> List<Text> {
   @is_studying = false
   @write_file()
   @show(undone.reversed().map(turn => @tell(turn, "takes back"))) + @write_warning()
+}
+
+fn Session.answer_level(edit self, request: LevelRequest) -> List<Text> {
+  if @setup.first == :human and @setup.second == :human { return ["The computer isn't playing."] }
+  match request {
+    :ask => ["The level is {@setup.level.name}."]
+    :unknown => ["Choose easy, normal or hard."]
+    :set(level) => {
+      @setup.level = level
+      @write_file()  // The player may quit now, and the game has to resume at this level.
+      ["The level is now {level.name}."] + @write_warning()
+    }
+  }
 }
 
 fn Session.moves(self) -> List<Move> { @history.map(turn => turn.move) }

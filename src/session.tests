@@ -483,6 +483,69 @@ test "a game with undos is answered like one that's played straight through" {
   }
 }
 
+test "level names the level or sets it, in one line, and anything else after it is refused" {
+  (first, second) = each(pairings[..2])
+  var session = easy_game(3, first, second)
+  prompt = session.prompt()
+  for (line, answer) in [
+    ("level", "The level is easy."),
+    ("level normal", "The level is now normal."),
+    ("  LEVEL   Hard ", "The level is now hard."),
+    ("level hard", "The level is now hard."),
+    ("level expert", "Choose easy, normal or hard."),
+    ("level easy hard", "Choose easy, normal or hard."),
+    ("Level", "The level is hard."),
+  ] {
+    expect session.respond(line) == [answer, prompt]
+  }
+}
+
+test "between two people, no level command changes anything" {
+  var session = dealt(3, :human, :human)
+  expect session.respond(each("level", "level easy", "level expert", "level easy hard"))
+    == ["The computer isn't playing.", session.prompt()]
+  expect session.setup.level == :normal
+}
+
+test "the computer's next move is at the level that was typed last" {
+  var session = late_game(each(telling_seeds))
+  expected = Level.all.map(level => move_at(level, session))
+  last_move = command.spell(session.history[16].move)
+  _ = session.respond("undo")
+  session.setup.second = :computer
+
+  (earlier, level) = (each(Level.all), each(Level.all))
+  for line in ["level {earlier.name}", "level {level.name}", last_move] {
+    _ = session.respond(line)
+  }
+
+  expect session.moves()[17] == expected[Int(level)]
+}
+
+// The hard level is too slow for whole games here.
+const quick_levels: List<Level> = [:easy, :normal]
+
+test "through changes of level and undos, play is like that of a game started at the last level" {
+  (first, second) = each(pairings[..2])
+  seed = each(0..5)
+  var rng = random.new(seed), session = easy_game(seed, first, second), level = Level.easy
+  while not session.is_finished() {
+    if rng.below(2) == 0 {
+      level = quick_levels[rng.below(2)]
+      before = [session.respond("look"), session.respond("history")]
+      _ = session.respond("level {level.name}")
+      expect [session.respond("look"), session.respond("history")] == before
+    }
+
+    if rng.below(4) == 0 { _ = session.respond("undo") }
+
+    var expected = Session(Setup { deal: seed, first, second, level }, :plain)
+    for move in session.moves() { _ = expected.play(move) }
+    (move, _) = rng.choice(try_every_move(expected.game)) else panic("there's no move")
+    for line in ["level", move] { expect session.respond(line) == expected.respond(line) }
+  }
+}
+
 const deal_3 = "deal 3\nfirst human\nsecond computer\nlevel normal\n"
 
 test "no file is touched until save, which keeps the game there after each move and undo" {
@@ -571,6 +634,51 @@ test "a game that's resumed at every prompt is answered like one that's played s
   }
 }
 
+test "the level is written as soon as it's set, and only then" {
+  var session = dealt(3, :human, :computer)
+  for line in ["level hard", "level normal", "e5"] { _ = session.respond(line) }
+  expect Fs.files.is_empty()
+
+  io.save("game", "{deal_3}E5\nA1")
+  session = resumed("game")
+  for line in ["level", "level expert"] { _ = session.respond(line) }
+  expect io.read_text("game") == "{deal_3}E5\nA1"
+
+  easy = deal_3.replace("normal", "easy")
+  expect session.respond("level easy") == ["The level is now easy.", session.prompt()]
+  expect io.read_text("game") == "{easy}e5\na1\n"
+  for line in ["undo", "save again"] { _ = session.respond(line) }
+  expect io.read_text("game") == easy and io.read_text("again") == easy
+}
+
+test "a level that can't be written is still set, and the player is told" {
+  var session = dealt(3, :human, :computer)
+  _ = session.respond("save mine")
+  io.save("mine", "Buy more beads.\n")
+  expect session.respond("level easy")
+    == ["The level is now easy.", "Can't save to mine.", session.prompt()]
+  expect session.respond("level") == ["The level is easy.", session.prompt()]
+  expect io.read_text("mine") == "Buy more beads.\n"
+
+  io.remove("mine")
+  expect session.respond("level easy") == ["The level is now easy.", session.prompt()]
+  expect io.read_text("mine") == deal_3.replace("normal", "easy")
+}
+
+test "a game that's resumed after each change of level goes on like one that's never left" {
+  (first, second) = each(pairings[..2])
+  seed = each(0..3)
+  var rng = random.new(seed), straight = easy_game(seed, first, second)
+  io.save("game", straight.record().spell())
+  while not straight.is_finished() {
+    (move, _) = rng.choice(try_every_move(straight.game)) else panic("there's no move")
+    for line in ["level {quick_levels[rng.below(2)].name}", "level", move] {
+      var session = resumed("game")
+      expect session.respond(line) == straight.respond(line)
+    }
+  }
+}
+
 test "a hint is the same after an undo or a resume" {
   var session = late_game(each(telling_seeds))
   session.setup.first = :computer
@@ -619,6 +727,13 @@ test "after an undo, a studied game is under way again, and its last move ends i
   var quitting = copy session
   expect quitting.respond("quit") == ["The game is left unfinished."]
   expect session.respond("g3").last() == session.verdict() and session.is_finished()
+}
+
+test "the level can be changed in study, which doesn't end it" {
+  var session = studying(each(Controller.all), :computer)
+  expect session.respond("level hard") == ["The level is now hard.", study_prompt]
+  session = resumed("done")
+  expect session.respond("level") == ["The level is hard.", study_prompt]
 }
 
 test "a game between two computers can be studied, but has no move to take back" {
