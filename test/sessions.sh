@@ -1,5 +1,5 @@
 #!/bin/sh
-# Whole sessions with undo, history and saved games, through the built program, $PROGRAM.
+# Whole sessions with undo, history, saved games and levels, through the built program, $PROGRAM.
 set -e
 
 # check CHECKSUM TYPED OPTION...
@@ -240,4 +240,171 @@ Player 2 plays ruby on g3: 0 points
 Player 1    22
 Player 2    25
 Player 2 wins, 25 to 22.
+END
+
+# Naming and setting the level.
+check '96382661 2276' 'level\nlevel easy\nlevel\n  LEVEL   Hard \nlevel hard\nLevel\nhistory\nquit\n' \
+  --deal 3 <<'END'
+Player, turn 1 of 12: where does your aqua [] go?
+The level is normal.
+Player, turn 1 of 12: where does your aqua [] go?
+The level is now easy.
+Player, turn 1 of 12: where does your aqua [] go?
+The level is easy.
+Player, turn 1 of 12: where does your aqua [] go?
+The level is now hard.
+Player, turn 1 of 12: where does your aqua [] go?
+The level is now hard.
+Player, turn 1 of 12: where does your aqua [] go?
+The level is hard.
+Player, turn 1 of 12: where does your aqua [] go?
+No moves yet.
+Player, turn 1 of 12: where does your aqua [] go?
+The game is left unfinished.
+END
+
+# A change of level before the first move.
+check '338326460 5473' 'level easy\nb1\nd1\nhistory\nquit\n' \
+  --deal 2 <<'END'
+Player, turn 1 of 12: where does your ruby () go?
+The level is now easy.
+Player, turn 1 of 12: where does your ruby () go?
+Player plays ruby on b1: 0 points
+Computer plays ruby on a1: 4 points
+  ring a1 +2, row a1 b1 +2
+Player, turn 2 of 12: where does your ruby () go?
+Player plays ruby on d1: 0 points
+Computer plays ruby on c1: 13 points
+  ring a1 b1 c1 +6, row a1 b1 c1 +3, row a1 b1 c1 d1 +4
+Player, turn 3 of 12: where does your gold <> go?
+1. Player plays ruby on b1: 0 points (0 to 0)
+2. Computer plays ruby on a1: 4 points (0 to 4)
+3. Player plays ruby on d1: 0 points (0 to 4)
+4. Computer plays ruby on c1: 13 points (0 to 17)
+Player, turn 3 of 12: where does your gold <> go?
+The game is left unfinished.
+END
+
+# A harder opponent in the middle of a game.
+check '2138630981 7213' 'c2\ne1\nlevel\nlevel hard\nh2\nhistory\nquit\n' \
+  --deal 7 --level easy <<'END'
+Player, turn 1 of 12: where does your ruby () go?
+Player plays ruby on c2: 0 points
+Computer plays ruby on e5: 2 points
+  ring e5 +2
+Player, turn 2 of 12: where does your gold <> go?
+Player plays gold on e1: 0 points
+Computer plays aqua on a1: 2 points
+  ring a1 +2
+Player, turn 3 of 12: where does your ruby () go?
+The level is easy.
+Player, turn 3 of 12: where does your ruby () go?
+The level is now hard.
+Player, turn 3 of 12: where does your ruby () go?
+Player plays ruby on h2: 0 points
+Computer plays ruby on e2: 0 points
+Player, turn 4 of 12: where does your ruby () go?
+1. Player plays ruby on c2: 0 points (0 to 0)
+2. Computer plays ruby on e5: 2 points (0 to 2)
+3. Player plays gold on e1: 0 points (0 to 2)
+4. Computer plays aqua on a1: 2 points (0 to 4)
+5. Player plays ruby on h2: 0 points (0 to 4)
+6. Computer plays ruby on e2: 0 points (0 to 4)
+Player, turn 4 of 12: where does your ruby () go?
+The game is left unfinished.
+END
+
+# A gentler one.
+check '1299973103 5427' 'b1\nlevel easy\nd1\nhistory\nquit\n' \
+  --deal 2 <<'END'
+Player, turn 1 of 12: where does your ruby () go?
+Player plays ruby on b1: 0 points
+Computer plays ruby on e5: 2 points
+  ring e5 +2
+Player, turn 2 of 12: where does your ruby () go?
+The level is now easy.
+Player, turn 2 of 12: where does your ruby () go?
+Player plays ruby on d1: 0 points
+Computer plays ruby on a1: 4 points
+  ring a1 +2, row a1 b1 +2
+Player, turn 3 of 12: where does your gold <> go?
+1. Player plays ruby on b1: 0 points (0 to 0)
+2. Computer plays ruby on e5: 2 points (0 to 2)
+3. Player plays ruby on d1: 0 points (0 to 2)
+4. Computer plays ruby on a1: 4 points (0 to 6)
+Player, turn 3 of 12: where does your gold <> go?
+The game is left unfinished.
+END
+
+# Levels that don't exist.
+check '38420013 7047' 'c2\ne1\nlevel expert\nlevel easy hard\nlevel 2\nlevel\nh2\nquit\n' \
+  --deal 7 <<'END'
+Player, turn 1 of 12: where does your ruby () go?
+Player plays ruby on c2: 0 points
+Computer plays ruby on e5: 2 points
+  ring e5 +2
+Player, turn 2 of 12: where does your gold <> go?
+Player plays gold on e1: 0 points
+Computer plays aqua on a1: 2 points
+  ring a1 +2
+Player, turn 3 of 12: where does your ruby () go?
+Choose easy, normal or hard.
+Player, turn 3 of 12: where does your ruby () go?
+Choose easy, normal or hard.
+Player, turn 3 of 12: where does your ruby () go?
+Choose easy, normal or hard.
+Player, turn 3 of 12: where does your ruby () go?
+The level is normal.
+Player, turn 3 of 12: where does your ruby () go?
+Player plays ruby on h2: 0 points
+Computer plays ruby on d1: 0 points
+Player, turn 4 of 12: where does your ruby () go?
+The game is left unfinished.
+END
+
+# Two people have no level.
+check '3304541404 3759' 'level\ne5\nlevel easy\nlevel expert\nhistory\nquit\n' \
+  --deal 3 --second human --level hard <<'END'
+Player 1, turn 1 of 12: where does your aqua [] go?
+The computer isn't playing.
+Player 1, turn 1 of 12: where does your aqua [] go?
+Player 1 plays aqua on e5: 2 points
+  ring e5 +2
+Player 2, turn 1 of 12: where does your ruby () go?
+The computer isn't playing.
+Player 2, turn 1 of 12: where does your ruby () go?
+The computer isn't playing.
+Player 2, turn 1 of 12: where does your ruby () go?
+1. Player 1 plays aqua on e5: 2 points (2 to 0)
+Player 2, turn 1 of 12: where does your ruby () go?
+The game is left unfinished.
+END
+
+# A hint stays the same at any level.
+check '2625683741 4061' 'hint\nlevel easy\nhint\nlevel normal\ne3\nlevel\nhistory\nquit\n' \
+  --deal 10 --first computer --second human --level hard <<'END'
+Computer plays gold on a1: 2 points
+  ring a1 +2
+Player, turn 1 of 12: where does your ruby () go?
+Try i1: 2 points
+  ring i1 +2
+Player, turn 1 of 12: where does your ruby () go?
+The level is now easy.
+Player, turn 1 of 12: where does your ruby () go?
+Try i1: 2 points
+  ring i1 +2
+Player, turn 1 of 12: where does your ruby () go?
+The level is now normal.
+Player, turn 1 of 12: where does your ruby () go?
+Player plays ruby on e3: 0 points
+Computer plays ruby on i1: 2 points
+  ring i1 +2
+Player, turn 2 of 12: where does your ruby () go?
+The level is normal.
+Player, turn 2 of 12: where does your ruby () go?
+1. Computer plays gold on a1: 2 points (2 to 0)
+2. Player plays ruby on e3: 0 points (2 to 0)
+3. Computer plays ruby on i1: 2 points (4 to 0)
+Player, turn 2 of 12: where does your ruby () go?
+The game is left unfinished.
 END
