@@ -149,7 +149,24 @@ pub fn Session.respond(edit self, line: Str) -> List<Text> {
   }
 
   claim if command.parse(line) == :undo { @has_undone(old self) }
-  claim @setup == old @setup and @style == old @style
+
+  // Only the level can change, and only to the one that's typed, in a game that the computer plays.
+  spec has_computer = not (old @setup).is_person(:first) or not (old @setup).is_person(:second)
+  claim @setup
+    == if command.parse(line) is some(:level(:set(level))) and has_computer {
+      Setup { ..old @setup, level }
+    } else {
+      old @setup
+    }
+
+  claim @style == old @style
+
+  // Whatever follows `level`, it costs no turn, and changes no bead, tube or score.
+  claim if command.parse(line) is some(:level(_)) {
+    @game == old @game
+      and @moves() == (old self).moves()
+      and @is_finished() == (old self).is_finished()
+  }
 
   // A person's allowed move is made, takes one turn, and earns what its preview said.
   spec mover = (old @game).to_move()
@@ -217,6 +234,9 @@ fn Session.advance(edit self, take news: List<Text>) -> List<Text> {
   // The computer makes each move that's its own, and never a person's.
   claim @leaves_people_as_in(old @game) and @awaits_person()
   claim @continues(old @history)
+
+  // It chooses each one at the level that's set.
+  claim before Session.choose_move(_, level) { level == old @setup.level }
 
   var lines = List<Text>(), unshown = news
   while @is_computers_turn() {
@@ -420,17 +440,21 @@ fn Session.prompt(self) -> Text {
   "{@name(seat)}, {turn}: where does your {color.name} {@style.bead(color, false)} go?"
 }
 
-// Sessions with the same settings and moves have the same game and random numbers, whether they got
-// there by undos, from a file or by playing straight through.
+spec fn differ_only_in_level(one: Setup, other: Setup) -> Bool {
+  Setup { ..one, level: other.level } == other
+}
+
+// Sessions with the same deal, players and moves have the same game and random numbers, whether
+// they got there by undos, from a file or by playing straight through, and at whatever levels.
 pub proof fn same_moves_same_game(one: Session, other: Session) {
-  require one.setup == other.setup and one.moves() == other.moves()
+  require differ_only_in_level(one.setup, other.setup) and one.moves() == other.moves()
   claim one.game == other.game and identical(one.rng, other.rng)
 
   agree_after(one, other, one.history.size)
 }
 
 proof fn agree_after(one: Session, other: Session, count: Int) {
-  require one.setup == other.setup and one.moves() == other.moves()
+  require differ_only_in_level(one.setup, other.setup) and one.moves() == other.moves()
   require 0 <= count <= one.history.size
   claim one.game_after(count) == other.game_after(count)
   claim identical(one.rng_after(count), other.rng_after(count))
