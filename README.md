@@ -47,10 +47,14 @@ a move to see its picture and points first. There are also `moves`, `hint`, `loo
 `undo` (or `u`) takes back the latest move by a person, with any reply by the computer, and can be
 repeated. `history` lists the moves that stand, with the scores after each.
 
+`level` names the computer's level, and `level easy`, `level normal` or `level hard` changes it from
+its next move on. That costs no turn, and `undo` doesn't take it back.
+
 ## Saved games
 Start with `--game FILE`, or type `save NAME` to make a new file in the current folder. The file is
-then written after each move or undo, and `--game FILE` resumes it. A finished game resumes for
-study, with `undo` and `history`. You can write one by hand, as four settings and then the moves:
+then written after each move, undo or change of level, and `--game FILE` resumes it at the level that
+was set last. A finished game resumes for study, with `undo` and `history`. You can write one by
+hand, as four settings and then the moves:
 
     deal 3
     first human
@@ -60,7 +64,8 @@ study, with `undo` and `history`. You can write one by hand, as four settings an
     a1
 
 If a write fails, or something else has changed the file, the game says `Can't save to NAME.` and
-goes on. You can then `save` under another name.
+goes on. You can then `save` under another name. `--game` refuses a link that leads out of the current
+folder, so give the file's real path.
 
 ## The rules
 - Each player has a string of 12 beads, in plain view: 6 ruby `()`, 4 aqua `[]` and 2 gold `<>`.
@@ -97,14 +102,21 @@ goes on. You can then `save` under another name.
   its last move, unless it says to quit. Reading a line as a command is only tested.
 - **Refusals.** A move is refused only if the game is over, the cell is taken, the player has turned
   the tube already, or the tumble would change nothing. A line that isn't an allowed move or an
-  undo changes neither the game, its history nor how the computer will play.
+  undo changes neither the game, its history nor the random numbers that break the computer's ties.
+- **The level.** A `level` command costs no turn, adds nothing to the history, and changes no bead,
+  tube or score. If the computer is playing, the level that you name is set. No other line changes
+  it, not even an undo, and no line changes another setting. So a change before anyone has moved
+  leaves the settings, position and random numbers that starting at that level gives. The answers,
+  that the computer then plays as it would have at that level, and that the level is saved, are only
+  tested.
 - **Undo.** It takes back the latest move by a person and the computer's replies, and nothing else.
   The game is then as it was before that move. If no person has moved, it takes nothing back.
 - **Going on the same.** The position, and the random numbers that break the computer's ties, depend
-  only on the settings and the moves that stand, whether you got there by undos, by resuming or
-  by playing straight through. A resumed game has just the settings and moves that were read. It's
-  only tested that replies and hints depend on nothing else, and that a file is written after each
-  move and reads back as it was written.
+  only on the deal, the players and the moves that stand, whether you got there by undos, by resuming
+  or by playing straight through, and at whatever levels. A resumed game has just the settings and
+  moves that were read. It's only tested that hints depend on nothing else, that replies depend on
+  nothing else but the level, and that a file is written after each move and reads back as it was
+  written.
 - **History.** Each move that you type and play is added to it. Each player's points in it add up to
   their score, now and after every earlier move. Printing it is only tested.
 - **Files.** Opening a game only reads its file, and a new file is only made under a name that's free.
