@@ -78,58 +78,56 @@ folder, so give the file's real path.
 - After 12 turns each, the higher score wins.
 
 ## What's proved
+The proofs are about the game inside the program. Three things are only tested, for every rule below:
+that what you type is read as the right command or option, that what's printed is right, and that the
+program doesn't crash or hang.
+
 - **Reflections.** A spot's image in a mirror is where a real mirror would put it. Each spot in the
-  view shows the cell that it's a reflection of, which the build checks spot by spot. It's only
-  tested that the printed text has the right bead at each spot.
+  view shows the cell that it's a reflection of, which the build checks spot by spot.
 - **Shapes.** A shape is complete exactly when its cells hold one color, and is worth 2 for each
   real bead in a ring and 1 in a row. A bead is set exactly when it's in a complete shape. The build
-  finds every ring and row in and around the view by measuring the picture, and checks that each
-  family of mirror copies is one entry in the list of shapes, and that the list has nothing else.
+  checks that every ring and row in the picture is known to the game, that mirror copies count as one
+  shape, and that nothing else counts as a shape.
 - **Scoring once.** A move scores exactly the shapes that it completes. The two scores always add up
-  to the points of the complete shapes, no move breaks a shape, and nobody loses a point.
+  to the points of the complete shapes, and no move breaks a shape or takes a point away.
 - **Placing.** A placement puts the mover's next bead in the named cell, leaves every other cell
   alone, and uses up that one bead. It's only tested that a dealt string has the right beads.
 - **Previews.** A move leaves the board that its preview gave, and adds exactly the previewed points
-  to the mover's score, and none to the other's. Printing them is only tested.
+  to the mover's score, and none to the other's.
 - **The tube.** Nobody turns it twice, and turning it uses no bead. A tumble keeps the number of
   beads of each color, and leaves set beads in place. That the loose ones fall, and where they land,
-  is only tested, against a model that drops them a step at a time.
+  is only tested.
 - **Turns.** Turns alternate, and the game ends exactly when both players have had 12. Until then
-  the player to move has a move, and may take any empty cell. The game's list of moves holds exactly
-  the ones that are allowed. That `moves`, `hint` and the computer go through it all is only tested.
+  the player to move has a move, and may take any empty cell. It's only tested that `moves`, `hint`
+  and the computer consider every allowed move.
 - **Typed moves.** An allowed move that you type is played, takes one turn, and earns its previewed
-  points. The computer takes each of its own turns and none of yours. No line ends the game before
-  its last move, unless it says to quit. Reading a line as a command is only tested.
+  points. The computer takes each of its own turns and none of yours. Only quitting ends a game early.
 - **Refusals.** A move is refused only if the game is over, the cell is taken, the player has turned
-  the tube already, or the tumble would change nothing. A line that isn't an allowed move or an
-  undo changes neither the game, its history nor the random numbers that break the computer's ties.
+  the tube already, or the tumble would change nothing. Only an allowed move or an undo changes the
+  position, the history or the random numbers that break the computer's ties.
 - **The level.** A `level` command costs no turn, adds nothing to the history, and changes no bead,
-  tube or score. If the computer is playing, the level that you name is set. No other line changes
-  it, not even an undo, and no line changes another setting. So a change before anyone has moved
-  leaves the settings, position and random numbers that starting at that level gives. The answers,
-  that the computer then plays as it would have at that level, and that the level is saved, are only
-  tested.
+  tube or score. If the computer is playing, it sets the level that you name. No other command changes
+  the level, not even `undo`. Changing it before anyone has moved gives the same settings, position
+  and random numbers as starting at that level. That the rest of the game is the same is only tested.
 - **Undo.** It takes back the latest move by a person and the computer's replies, and nothing else.
-  The game is then as it was before that move. If no person has moved, it takes nothing back.
-- **Going on the same.** The position, and the random numbers that break the computer's ties, depend
-  only on the deal, the players and the moves that stand, whether you got there by undos, by resuming
-  or by playing straight through, and at whatever levels. A resumed game has just the settings and
-  moves that were read. It's only tested that hints depend on nothing else, that replies depend on
-  nothing else but the level, and that a file is written after each move and reads back as it was
-  written.
-- **History.** Each move that you type and play is added to it. Each player's points in it add up to
-  their score, now and after every earlier move. Printing it is only tested.
-- **Files.** Opening a game only reads its file, and a new file is only made under a name that's free.
-  Files are written only by library calls that put a whole file in place at once. It's only tested
-  that a save survives a kill, a power cut or a failing disk, that a file that something else has
-  changed is left alone, and that no file is touched without `--game` or `save`. Another program's
-  change in the instant before a write can be missed.
+  The game is then as it was before that move, apart from the level. If no person has moved, it takes
+  nothing back.
+- **Going on the same.** The same deal, players and moves give the same position and random numbers,
+  whether you got there by undos, by resuming or by playing straight through, and at whatever levels.
+  A game resumes with just the settings and moves that were read. It's only tested that hints are then
+  the same, and that replies are too at the same level.
+- **History.** It holds the moves that lead from the deal to the position. Each player's points in it
+  add up to their score, now and after every earlier move.
+- **Files.** A file is only ever written by a library call that puts the whole of it in place at once.
+  The rest of saving is only tested:
+  - The file is written after each move, undo or change of level, and reads back as it was written.
+  - Resuming leaves the file alone, unless it's the computer's turn, when its move is saved.
+  - A save survives a kill, a power cut or a failing disk.
+  - `save` never replaces a file, and a file that something else has changed is left alone. But
+    another program's change in the instant before a write can be missed.
+  - No file is touched without `--game` or `save`.
 - **The winner.** The leader is whoever has the higher score, and nobody if the scores are equal.
-  Announcing the result is only tested.
 
-The proofs cover calls that return, so it's only tested that the program doesn't crash or hang.
-
-The options, the use of color, the rest of the output and the computer's play are only tested. Whole
-games are read back from their printed lines. The search is compared with one that prunes nothing,
-and with perfect play over the last six moves. The computer's moves go through the same rules as a
-person's, so each is checked as it's played.
+How well the computer plays is only tested, against a search that skips nothing, and against perfect
+play over the last six moves. Its moves go through the same rules as a person's, so each is checked as
+it's played.
