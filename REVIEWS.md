@@ -1,5 +1,57 @@
 # Reviews
 
+## 2027-01-09, at 8a9d372, where the first review didn't look
+**One bug found, which loses saved moves.**
+
+### Bug: a run that was refused a file overwrites it, once it has repeated the other run's moves
+**Input.** In an empty folder, with two terminals:
+
+1. In the first, run `--deal 3 --game g`, and leave it at its prompt.
+2. In the second, run `--game g`, and type `e5` and `quit`. The file now has `e5` and `a1`.
+3. In the first, type `e5`. It says `Can't save to g.`, as it should.
+4. In the first, type `undo`.
+
+Or as a script:
+
+    (sleep 2; printf 'e5\nundo\n') | tmp/main --deal 3 --game g &
+    sleep 1; echo e5 | tmp/main --game g; wait; cat g
+
+**The right answer.** Step 4 says `Can't save to g.` again, and g keeps `e5` and `a1`. NOTES.md says
+that once something else changes the file, "even a second run of the same game, it's no longer this
+game's, so writing to it fails", and its rule 8 is that saving never destroys such a file. README.md
+says that the file "is left alone". That's what happens if step 3 is `i1`.
+
+**What the program did.** Step 4 gives no warning and rewrites g with no moves, so `--game g` says
+`Resumed after 0 moves.` A player who comes back to an old terminal could well repeat their moves, and
+the computer then repeats its replies. The same was seen in three other ways:
+- With `e5`, `c1`, `e3` and `g1` in steps 2 and 3, and four undos, all eight saved moves were lost.
+- If the second run stays open and step 4 is `i1`, the first run takes the file over. The second, which
+  was keeping it, then gets `Can't save to g.` for its next moves.
+- `level hard` in the second run, and then `level hard` and `level easy` in the first, does that too.
+
+### What else was tried
+- **A real terminal.** Ctrl-C, Ctrl-D (also in mid-line), a hangup, an arrow key, pasted lines, and
+  seven settings of TERM and NO_COLOR. In 100 random sessions, colored output was the plain output
+  plus color codes, and no line passed 80 columns.
+- **Options and names.** 26 odd command lines, with the largest and smallest deals, and 31 odd names
+  for `save`, which were then resumed.
+- **Hand-written files.** 600 with random capitals, spaces and line ends, half with a stray line. Each
+  resumed or named the right line, and none was changed. A line of no-break spaces counts as blank.
+- **Disks and folders.** A file size limit, a failure at each of the first four syncs, and a kill in a
+  write, whose hidden file the next write removed. Absolute, dangling and hard links, a linked current
+  folder, and folders renamed or removed in play. Full or closed standard streams.
+- **A file that may not be written.** The refusal was injected, since this session runs as root. A
+  folder that may not be written is still untried.
+
+### For the owner to decide
+1. **`save` changes a name that isn't UTF-8.** Type `save caf` and then byte E9, as a Latin-1 terminal
+   sends `café`. The file gets U+FFFD in that byte's place, and the answer shows it so. `--game` with
+   the name as it was typed then starts a new game. Should `save` refuse such a name?
+2. **A `save` that fails at its last step leaves its file behind.** With an error injected at the
+   second sync, `save g` says `Can't save to g.`, yet g exists. It isn't kept up to date, and another
+   `save g` is refused. The ticket for `save` said that "nothing changes". Is that close enough on a
+   failing disk?
+
 ## 2027-01-09, at 8c69e31, after the `level` command
 **No bug found.**
 
