@@ -1,8 +1,8 @@
 // These tests run the real main on a simulated machine.
 import random
 import server/scenarios {
-  CommandResult, becomes_true, check_all_or_nothing, read_file, read_file_bytes, run_command,
-  start_command, write_file,
+  CommandResult, HostProcess, becomes_true, check_all_or_nothing, read_file, read_file_bytes,
+  run_command, start_command, write_file,
 }
 import ./command
 import ./game { Game }
@@ -237,6 +237,61 @@ test "of two runs that move at once in one file, one keeps it and the other is t
     refusals = runs.map(run => run.stdout().count("Can't save to g."))
     expect refusals.sorted() == [0, 2]
     expect read_file("g") == two_people + moves[if refusals[0] == 0 { 0 } else { 1 }]
+  })
+}
+
+// Waits for a prompt, and returns all that's been printed after the first `skipped` bytes.
+fn up_to_prompt(process: HostProcess, skipped: Size) -> Text {
+  prompts = [" go?\n", "Type undo, history or quit.\n"]
+  expect becomes_true(
+    1s,
+    () => prompts.any(prompt => process.stdout()[skipped..].ends_with(prompt)),
+  )
+  copy process.stdout()[skipped..]
+}
+
+fn left_at_prompt(arguments: Str) -> HostProcess {
+  process = start_command(arguments)
+  _ = up_to_prompt(process, 0)
+  process
+}
+
+fn answer_to(process: HostProcess, line: Str) -> Text {
+  printed = process.stdout().size
+  process.type_text("{line}\n")
+  up_to_prompt(process, printed)
+}
+
+const warning = "Can't save to g.\n"
+
+test "a run that repeats what another has saved is still refused, and the other goes on saving"
+    with scenarios {
+  with_tool(() => {
+    (repeated, next, saved) = each(
+      ("e5", "undo", "{deal_3}e5\na1\n"),
+      ("e5", "i1", "{deal_3}e5\na1\n"),
+      ("level hard", "level easy", deal_3.replace("normal", "hard")),
+    )
+
+    (first, second) = (left_at_prompt("--deal 3 --game g"), left_at_prompt("--game g"))
+    expect not answer_to(second, repeated).contains(warning)
+    for line in [repeated, next] {
+      expect answer_to(first, line).contains(warning)
+      expect read_file("g") == saved
+    }
+
+    expect not answer_to(second, "level normal").contains(warning)
+  })
+}
+
+test "a refused run stays refused when the other takes its move back" with scenarios {
+  with_tool(() => {
+    (first, second) = (left_at_prompt("--deal 3 --game g"), left_at_prompt("--game g"))
+    _ = answer_to(second, "e5")
+    expect answer_to(first, "e3").contains(warning)
+    _ = answer_to(second, "undo")
+    expect answer_to(first, "e5").contains(warning) and read_file("g") == deal_3
+    expect not answer_to(second, "e5").contains(warning) and read_file("g") == "{deal_3}e5\na1\n"
   })
 }
 
