@@ -20,6 +20,7 @@
 11. Changing the level before anyone has moved gives the same game as starting with that `--level`.
 12. A link that leads out of the current folder is an error, so `--game` needs the file's real path.
     The program gets no more access than it has: the file that `--game` names, and the current folder.
+13. A run never wipes out what another run has saved meanwhile, whatever I type.
 
 ## Other rules
 - Nobody owns a color. Whoever completes a shape scores it.
@@ -74,4 +75,9 @@
   standings and any result. If setting the level does, it comes after `The level is now …`, and the
   level is still set. Play goes on, and the next move, undo or setting of the level tries again.
 - If something else changes the file during play, even a second run of the same game, it's no longer
-  this game's, so writing to it fails. If the file is removed, it's made again.
+  this game's, so writing to it fails. A run that has been refused stays refused, even if the file
+  goes back to what it was. If the file is removed, it's made again.
+- A file is judged by its contents when a write is due, so a change that's been reversed by then
+  doesn't count.
+- Saving recovers after a disk error. But if a failed write reached the file, and the file can't be
+  read back to see that, it's treated as another run's, because of rule 13.

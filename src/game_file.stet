@@ -5,9 +5,9 @@ import ./record { Record }
 pub type GameFile {
   path: Path,
   pub readonly name: Text,  // This is how the player spelled the path.
-  // What the file may hold if nobody else has touched it. A write that fails may still have
-  // happened, so after one there's more than one possibility.
-  own_contents: List<List<u8>>,
+  // What this run last read or wrote there. It's none once something else has been found in its
+  // place, since the same bytes would then be the work of whoever took the file over.
+  own_contents: List<u8>?,
   pub readonly last_write_failed: Bool = false,
 }
 
@@ -17,7 +17,7 @@ pub fn create(path: Path, name: Str, game: Record) -> GameFile {
 
   contents = game.spell().into_bytes()
   io.save_new(path, contents)
-  GameFile { path, name, own_contents: [contents] }
+  GameFile { path, name, own_contents: contents }
 }
 
 // Returns none if there's no such file.
@@ -30,27 +30,34 @@ pub fn open(path: Path, name: Str) -> (GameFile, Record)? {
   if found.kind is not :file | :folder { fail io.error(path, :not_file) }
   contents = io.read(path)
   game = record.parse(contents.utf8_lossy())
-  (GameFile { path, name, own_contents: [contents] }, game)
+  (GameFile { path, name, own_contents: contents }, game)
 }
 
 // Brings the file up to date, or else sets `last_write_failed`.
 pub fn GameFile.write(edit self, game: Record) {
   contents = game.spell().into_bytes()
-  io.update(@path, found => @replacement(found, contents)) catch _ {
-    @own_contents.push_unique(contents)
+  var may_write = false
+  io.update(@path, found => {
+    may_write = found is none or found == @own_contents
+    if not may_write {
+      @own_contents = none
+      fail io.error(@path, :changed)
+    }
+
+    copy contents
+  }) catch _ {
+    // A write that fails may still have happened. Look now, since another run may write the same
+    // bytes later. If there's no telling, it's safer to give the file up than to overwrite theirs.
+    if may_write and @is_known_to_hold(contents) { @own_contents = contents }
     @last_write_failed = true
     return
   }
 
-  @own_contents = [contents]
+  @own_contents = contents
   @last_write_failed = false
 }
 
-// Fails if the file that was found is no longer this game's.
-fn GameFile.replacement(self, found: [u8]?, contents: [u8]) -> List<u8> {
-  if found is some(bytes) and not @own_contents.any(own => own == bytes) {
-    fail io.error(@path, :changed)
-  }
-
-  copy contents
+fn GameFile.is_known_to_hold(self, contents: [u8]) -> Bool {
+  found = io.read(@path) catch _ { return false }
+  found == contents
 }
