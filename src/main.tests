@@ -240,9 +240,13 @@ test "of two runs that move at once in one file, one keeps it and the other is t
   })
 }
 
+const warning = "Can't save to g.\n"
+const how_to_keep = "Type save NAME to keep this game.\n"
+const study_prompt = "Type undo, history or quit.\n"
+
 // Waits for a prompt, and returns all that's been printed after the first `skipped` bytes.
 fn up_to_prompt(process: HostProcess, skipped: Size) -> Text {
-  prompts = [" go?\n", "Type undo, history or quit.\n"]
+  prompts = [" go?\n", study_prompt]
   expect becomes_true(
     1s,
     () => prompts.any(prompt => process.stdout()[skipped..].ends_with(prompt)),
@@ -261,8 +265,6 @@ fn answer_to(process: HostProcess, line: Str) -> Text {
   process.type_text("{line}\n")
   up_to_prompt(process, printed)
 }
-
-const warning = "Can't save to g.\n"
 
 test "a run that repeats what another has saved is still refused, and the other goes on saving"
     with scenarios {
@@ -292,6 +294,30 @@ test "a refused run stays refused when the other takes its move back" with scena
     _ = answer_to(second, "undo")
     expect answer_to(first, "e5").contains(warning) and read_file("g") == deal_3
     expect not answer_to(second, "e5").contains(warning) and read_file("g") == "{deal_3}e5\na1\n"
+  })
+}
+
+test "a game whose last move can't be written stays open, and can be saved elsewhere"
+    with scenarios {
+  with_tool(() => {
+    moves = first_24_cells.replace(" ", "\n") + "\n"
+    (second, left, verdict) = each(
+      ("human", "f4\n", "Player 1 wins, 20 to 19."),
+      ("computer", "e4\nf4\n", "Computer wins, 29 to 20."),
+    )
+
+    so_far = deal_3.replace("computer", second) + moves.trim_suffix(left)
+    write_file("g", so_far)
+    process = left_at_prompt("--game g")
+    write_file("g", so_far + "\n")
+    expect answer_to(process, left.lines()[0])
+      .ends_with("\n{verdict}\n{warning}{how_to_keep}{study_prompt}")
+
+    expect answer_to(process, "save g") == warning + study_prompt
+    expect answer_to(process, "save h") == "Saving to h.\n{study_prompt}"
+    process.type_text("quit\n")
+    expect process.wait_for_exit(1s) == 0 and read_file("g") == so_far + "\n"
+    expect run_command("--game h").stdout.ends_with("\n{verdict}\n{study_prompt}")
   })
 }
 
