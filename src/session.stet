@@ -101,6 +101,13 @@ pub fn Session.is_finished(self) -> Bool { @has_quit or (@game.is_over() and not
 // Nobody is left typing moves for the computer.
 spec fn Session.awaits_person(self) -> Bool { @game.is_over() or @setup.is_person(@game.to_move()) }
 
+// If the game couldn't be written, the session goes on, and `lines` end with its prompt.
+spec fn Session.leaves_a_way_to_save(self, lines: [Text]) -> Bool {
+  if @file is some(file) and file.last_write_failed and not @has_quit {
+    not @is_finished() and lines.last() == @prompt()
+  }
+}
+
 // No person has gained or lost a turn, a bead, the tube or a point since `before`.
 spec fn Session.leaves_people_as_in(self, before: Game) -> Bool {
   every seat: Seat {
@@ -134,6 +141,7 @@ pub fn Session.start(edit self) -> List<Text> {
   claim @leaves_people_as_in(old @game) and @awaits_person()
   claim @setup == old @setup and @style == old @style and @has_quit == old @has_quit
   claim @continues(old @history)
+  claim @leaves_a_way_to_save(result)
 
   var lines = @advance([])
   if not @is_finished() { lines.push(@prompt()) }
@@ -194,6 +202,9 @@ pub fn Session.respond(edit self, line: Str) -> List<Text> {
 
   // The computer makes any reply that's due.
   claim if (old self).awaits_person() { @awaits_person() }
+
+  // Nobody is told that the game can't be saved, and then left without a prompt.
+  claim if not (old self).is_finished() { @leaves_a_way_to_save(result) }
 
   // A line ends the session early only if it says to.
   claim @has_quit == (old @has_quit or command.parse(line) == :quit)
