@@ -21,6 +21,7 @@
 12. A link that leads out of the current folder is an error, so `--game` needs the file's real path.
     The program gets no more access than it has: the file that `--game` names, and the current folder.
 13. A run never wipes out what another run has saved meanwhile, whatever I type.
+14. When I'm told that a game can't be saved, I always get a prompt at which to save it elsewhere.
 
 ## Other rules
 - Nobody owns a color. Whoever completes a shape scores it.
@@ -69,6 +70,8 @@
   file alone.
 - A finished game resumes for study, where quitting prints nothing. An undo makes it a game under way
   again. Playing a game's last move ends the program, even if the computer does so on resuming.
+  But if that move can't be written, `Type save NAME to keep this game.` follows the warning, and the
+  game stays open for study, even between two computers.
 - `save NAME` only makes a new file, in the current folder, and leaves any earlier file as it stands.
   With no name, or more than one word, it isn't a command.
 - If a move or an undo leaves the file behind the game, `Can't save to NAME.` comes once, after the

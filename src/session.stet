@@ -19,7 +19,7 @@ pub type Session {
   rng: random.Rng,  // This breaks the computer's ties.
   history: List<Turn> = [],
   file: GameFile? = none,
-  is_studying: Bool = false,  // The game was over when it was resumed, and still is.
+  is_studying: Bool = false,  // The game is over, but was resumed so or couldn't be written.
   has_quit: Bool = false,
 }
   // The game and the computer's random numbers are where the moves that stand lead from the deal.
@@ -103,9 +103,7 @@ spec fn Session.awaits_person(self) -> Bool { @game.is_over() or @setup.is_perso
 
 // If the game couldn't be written, the session goes on, and `lines` end with its prompt.
 spec fn Session.leaves_a_way_to_save(self, lines: [Text]) -> Bool {
-  if @file is some(file) and file.last_write_failed and not @has_quit {
-    not @is_finished() and lines.last() == @prompt()
-  }
+  if @last_write_failed() and not @has_quit { not @is_finished() and lines.last() == @prompt() }
 }
 
 // No person has gained or lost a turn, a bead, the tube or a point since `before`.
@@ -209,7 +207,10 @@ pub fn Session.respond(edit self, line: Str) -> List<Text> {
   // A line ends the session early only if it says to.
   claim @has_quit == (old @has_quit or command.parse(line) == :quit)
   claim @is_finished()
-    == (old @has_quit or command.parse(line) == :quit or (@game.is_over() and not old @is_studying))
+    == (@has_quit
+      or (@game.is_over()
+        and not old @is_studying
+        and not (is_allowed_move and @last_write_failed())))
 
   var lines = @obey(line) catch refusal { [copy explain(refusal)] }
   if not @is_finished() { lines.push(@prompt()) }
@@ -256,7 +257,13 @@ fn Session.advance(edit self, take news: List<Text>) -> List<Text> {
     if @is_computers_turn() { lines.append(@show(replace(edit unshown, []))) }
   }
 
-  lines + @show(unshown) + @write_warning()
+  lines.append(@show(unshown) + @write_warning())
+  if @game.is_over() and @last_write_failed() {
+    @is_studying = true
+    lines.push("Type save NAME to keep this game.")
+  }
+
+  lines
 }
 
 fn Session.is_computers_turn(self) -> Bool {
@@ -346,6 +353,8 @@ fn Session.write_file(edit self) {
   current = @record()
   if edit @file is some(file) { file.write(current) }
 }
+
+fn Session.last_write_failed(self) -> Bool { @file is some(file) and file.last_write_failed }
 
 fn Session.write_warning(self) -> List<Text> {
   if @file is some(file) and file.last_write_failed { [cant_save(file.name)] } else { [] }

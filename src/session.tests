@@ -601,14 +601,20 @@ test "a write that fails is reported once, after the standings, and play goes on
   expect io.read_text("mine") == "{deal_3}e5\na1\nc1\nb1\n"
 }
 
-test "if the last move can't be written, that's said after the result" {
+const study_prompt = "Type undo, history or quit."
+
+fn unsaved_ending(session: Session, name: Str) -> List<Text> {
+  [session.verdict(), "Can't save to {name}.", "Type save NAME to keep this game.", study_prompt]
+}
+
+test "if the last move can't be written, that's said after the result, with how to keep the game" {
   var session =
     after_typing(List.filled_by(23, cell => mirrors.cell_name(cell)).map(name => name[..]))
   _ = session.respond("save mine")
   Fs.free_bytes = 0
   lines = session.respond("e5")
-  expect lines.last_items(2) == [session.verdict(), "Can't save to mine."]
-  expect session.is_finished()
+  expect lines.last_items(4) == unsaved_ending(session, "mine")
+  expect not session.is_finished()
 }
 
 fn resumed(name: Str) -> Session {
@@ -691,8 +697,6 @@ test "a hint is the same after an undo or a resume" {
   expect session.respond("hint") == hint
 }
 
-const study_prompt = "Type undo, history or quit."
-
 fn studying(first: Controller, second: Controller) -> Session {
   moves = "e5 i1 a1 b1 h2 c1 b2 d3 f1 c2 h1 c3 TURN d2 e2 f2 g1 e1 e4 f4 e3 d4 g2 g3"
     .replace(" ", "\n")
@@ -740,4 +744,40 @@ test "a game between two computers can be studied, but has no move to take back"
   var session = studying(:computer, :computer)
   expect session.respond("undo") == ["There's no move to take back.", study_prompt]
   expect not session.is_finished()
+}
+
+// The game in `studying`, resumed with its last `count` moves still to play.
+fn nearly_done(first: Controller, second: Controller, count: Size) -> Session {
+  whole = studying(first, second).record()
+  io.save("done", Record { ..whole, moves: whole.moves[..24 - count] }.spell())
+  resumed("done")
+}
+
+test "whoever moves last, a game that can't be written is then studied as if it were resumed" {
+  (first, second, count) = (each(Controller.all), each(Controller.all), each(1, 2))
+  var session = nearly_done(first, second, count)
+  Fs.denied = ["done"]
+  var lines = session.start()
+  while not session.game.is_over() { lines = session.respond(try_every_move(session.game)[0].0) }
+  expect lines.last_items(4) == unsaved_ending(session, "done")
+
+  expect session.respond("save kept") == ["Saving to kept.", study_prompt]
+  io.copy_file("kept", "copy")
+  var expected = resumed("copy")
+  for line in ["look", "history", "e5", "hint", "level", "undo", "quit"] {
+    expect session.respond(line) == expected.respond(line)
+    expect session.is_finished() == (line == "quit")
+  }
+}
+
+test "a game whose last write succeeds ends the session, though an earlier one failed" {
+  var session = nearly_done(:human, :human, 1)
+  Fs.denied = ["done"]
+  for line in ["g3", "undo"] { _ = session.respond(line) }
+  lines = session.respond("g3")
+  expect lines.last_items(4) == unsaved_ending(session, "done")
+
+  _ = session.respond("undo")
+  Fs.denied = []
+  expect session.respond("g3").last() == session.verdict() and session.is_finished()
 }
