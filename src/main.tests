@@ -355,3 +355,19 @@ test "a game resumes at the level that was set last, which --level has to agree 
     expect run_command("--game g --level normal").exit_code == 2
   })
 }
+
+test "the command that began a game is told the level that it has now" with scenarios {
+  with_tool(() => {
+    arguments = "--deal 3 --level normal --game m.txt"
+    _ = run_command(arguments, input: "e3\nlevel easy\nquit\n")
+    saved = read_file("m.txt")
+    expect run_command(arguments) == CommandResult {
+      exit_code: 2,
+      stderr: "beads: the saved game has level easy. To resume it, leave out --level.\n",
+    }
+
+    expect run_command("--level normal --first human --deal 4 --game m.txt").stderr
+      == "beads: the saved game has deal 3 and level easy. To resume it, leave out --deal and --level.\n"
+    expect read_file("m.txt") == saved
+  })
+}
