@@ -371,3 +371,45 @@ test "the command that began a game is told the level that it has now" with scen
     expect read_file("m.txt") == saved
   })
 }
+
+test "for any options, an error says only what the file holds, and its advice works" (
+  saved: Setup,
+  deal: Int?,
+  first: Controller?,
+  second: Controller?,
+  level: Level?,
+) with scenarios {
+  with_tool(() => {
+    var contents = "", given = "", agreeing = "", held = List<Text>(), to_drop = List<Text>()
+    for (name, value, option) in [
+      ("deal", "{saved.deal}", deal.map(number => "{number}")),
+      ("first", "{saved.first.name}", first.map(kind => "{kind.name}")),
+      ("second", "{saved.second.name}", second.map(kind => "{kind.name}")),
+      ("level", "{saved.level.name}", level.map(choice => "{choice.name}")),
+    ] {
+      contents.add("{name} {value}\n")
+      choice = option else continue
+      given = "--{name} {choice} {given}"  // This is the opposite order to the file's.
+      if choice == value {
+        agreeing.add(" --{name} {choice}")
+      } else {
+        held.push("{name} {value}")
+        to_drop.push("--{name}")
+      }
+    }
+
+    // The game is finished, so that resuming it leaves the computer nothing to work out.
+    contents.add(first_24_cells.replace(" ", "\n"))
+    write_file("g", contents)
+    if not held.is_empty() {
+      advice = "To resume it, leave out {to_drop.join(" and ")}."
+      expect run_command("{given}--game g") == CommandResult {
+        exit_code: 2,
+        stderr: "beads: the saved game has {held.join(" and ")}. {advice}\n",
+      }
+    }
+
+    expect run_command("--game g{agreeing}").stdout.contains("Resumed after 24 moves.")
+    expect read_file("g") == contents
+  })
+}
