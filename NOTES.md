@@ -68,6 +68,8 @@
 - It's also an error if the file can't be read or created, or if `--deal`, `--first`, `--second` or
   `--level` disagrees with it. These errors exit with 2, print only on standard error, and leave the
   file alone.
+- A disagreement names the file's settings, in its order, with `and` between each two, as in
+  `the saved game has deal 3 and level easy. To resume it, leave out --deal and --level.`
 - A finished game resumes for study, where quitting prints nothing. An undo makes it a game under way
   again. Playing a game's last move ends the program, even if the computer does so on resuming.
   But if that move can't be written, `Type save NAME to keep this game.` follows the warning, and the

@@ -59,20 +59,20 @@ fn Options.new_setup(self) -> Setup {
   @setup(Setup { deal: Random.below(1_000_000), first: :human, second: :computer, level: :normal })
 }
 
-// The options that disagree with a saved game, such as "--level hard".
-data Disagreement { options: List<Text> }
+// The saved game's settings that the options disagree with, such as "level easy".
+data Disagreement { settings: List<Text> }
 
 Disagreement is Shown {
   fn text(self) -> LogLine {
-    "the saved game wasn't played with {system.unquoted_line(@options.join(" or "))}"
+    held = system.unquoted_line(@settings.join(" and "))
+    options = system.unquoted_line(@settings.map(setting => "--{setting.cut(' ').0}").join(" and "))
+    "the saved game has {held}. To resume it, leave out {options}."
   }
 }
 
 fn Options.check_against(self, saved: Setup) {
-  differing = @setup(saved).spell().filter(setting => not saved.spell().has(setting))
-  if not differing.is_empty() {
-    fail Disagreement { options: differing.map(text => "--{text}") }
-  }
+  settings = saved.spell().filter(setting => not @setup(saved).spell().has(setting))
+  if not settings.is_empty() { fail Disagreement { settings } }
 }
 
 // Also returns the number of moves that were read, if the game was resumed.

@@ -182,10 +182,16 @@ test "options may repeat the file's settings, and one that differs is named" wit
   with_tool(() => {
     contents = "deal 3\nfirst computer\nsecond human\nlevel easy\n"
     write_file("g", contents)
-    option = each("--deal 4", "--first human", "--second computer", "--level normal")
-    expect run_command("--game g {option}", input: "e3\n") == CommandResult {
+    (name, given, held) = each(
+      ("deal", "4", "3"),
+      ("first", "human", "computer"),
+      ("second", "computer", "human"),
+      ("level", "normal", "easy"),
+    )
+
+    expect run_command("--game g --{name} {given}", input: "e3\n") == CommandResult {
       exit_code: 2,
-      stderr: "beads: the saved game wasn't played with {option}\n",
+      stderr: "beads: the saved game has {name} {held}. To resume it, leave out --{name}.\n",
     }
 
     expect read_file("g") == contents
