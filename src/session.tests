@@ -733,11 +733,29 @@ test "after an undo, a studied game is under way again, and its last move ends i
   expect session.respond("g3").last() == session.verdict() and session.is_finished()
 }
 
-test "the level can be changed in study, which doesn't end it" {
-  var session = studying(each(Controller.all), :computer)
-  expect session.respond("level hard") == ["The level is now hard.", study_prompt]
-  session = resumed("done")
-  expect session.respond("level") == ["The level is hard.", study_prompt]
+test "the level of a finished game can't be set until a move is taken back" {
+  (first, second) = each(pairings[..2])
+  var session = studying(first, second)
+  before = io.read_text("done")
+  level = each(Level.all).name
+  expect session.respond("level {level}") == ["The game is over.", study_prompt]
+  expect session.respond("level") == ["The level is normal.", study_prompt]
+  expect session.respond("level expert") == ["Choose easy, normal or hard.", study_prompt]
+  expect io.read_text("done") == before
+
+  _ = session.respond("undo")
+  expect session.respond("level {level}") == ["The level is now {level}.", session.prompt()]
+  expect resumed("done").setup.level.name == level
+}
+
+test "in study, two people still have no level, and two computers' level can't be set" {
+  (both, answer) = each(
+    (Controller.human, "The computer isn't playing."),
+    (Controller.computer, "The game is over."),
+  )
+  var session = studying(both, both)
+  expect session.respond("level hard") == [answer, study_prompt]
+  expect resumed("done").setup.level == :normal
 }
 
 test "a game between two computers can be studied, but has no move to take back" {
