@@ -1,5 +1,6 @@
 // A game as its players see it. It takes the lines that they type, and returns the lines to print.
 // If the game has a file, it keeps that up to date.
+import io
 import random
 import ./command { LevelRequest }
 import ./computer { Level }
@@ -83,6 +84,7 @@ pub fn Session.new(setup: Setup, style: Style) -> Session {
 pub fn Session.from_file(take file: GameFile, saved: Record, style: Style) -> Session {
   claim result.setup == saved.setup and result.moves() == saved.moves
   claim not result.is_finished()
+  claim io.update never called
 
   var session = Session(saved.setup, style)
   for at, move in saved.moves {
@@ -140,6 +142,7 @@ pub fn Session.start(edit self) -> List<Text> {
   claim @setup == old @setup and @style == old @style and @has_quit == old @has_quit
   claim @continues(old @history)
   claim @leaves_a_way_to_save(result)
+  claim if (old @game).is_over() { io.update never called }
 
   var lines = @advance([])
   if not @is_finished() { lines.push(@prompt()) }
@@ -218,6 +221,9 @@ pub fn Session.respond(edit self, line: Str) -> List<Text> {
 }
 
 fn Session.obey(edit self, line: Str) -> List<Text> {
+  // Whatever is typed, a finished game's file is rewritten only if a move is taken back.
+  claim if (old @game).is_over() and @history.size >= (old @history).size { io.update never called }
+
   typed = command.parse(line) else return ["That isn't a cell or a command. Type help for a list."]
   match typed {
     :play(move) => {
@@ -280,6 +286,7 @@ fn Session.choose_move(self, level: Level) -> Move {
 // Makes the move, and returns the news of it.
 fn Session.play(edit self, move: Move) -> List<Text> {
   claim succeeds == (old @game).preview(move) returns _
+  claim if fails { io.update never called }
   claim if fails {
     @game == old @game and identical(@rng, old @rng) and identical(@history, old @history)
   }
@@ -311,6 +318,7 @@ fn Session.play(edit self, move: Move) -> List<Text> {
 
 fn Session.undo(edit self) -> List<Text> {
   claim @has_undone(old self)
+  claim if @history.size == (old @history).size { io.update never called }
 
   // An undo never ends the session.
   claim if @game.is_over() { (old @game).is_over() and @is_studying == old @is_studying }
