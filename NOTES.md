@@ -22,6 +22,7 @@
     The program gets no more access than it has: the file that `--game` names, and the current folder.
 13. A run never wipes out what another run has saved meanwhile, whatever I type.
 14. When I'm told that a game can't be saved, I always get a prompt at which to save it elsewhere.
+15. A finished game's file changes only if I take a move back.
 
 ## Other rules
 - Nobody owns a color. Whoever completes a shape scores it.
@@ -44,8 +45,9 @@
   unless `--color` says otherwise.
 
 ### Changing the level
-- `level` names the level, and `level easy`, `level normal` or `level hard` sets it, at any prompt,
-  even in study. From its next move on, the computer chooses as one started at that level would.
+- `level` names the level, and `level easy`, `level normal` or `level hard` sets it. From its next
+  move on, the computer chooses as one started at that level would.
+- While a game is over, setting the level is answered with `The game is over.`, and changes nothing.
 - Anything else after `level` is answered with `Choose easy, normal or hard.` Between two people,
   every `level` command is answered with `The computer isn't playing.` Neither changes anything.
 - It isn't a move, so `history` doesn't list it, and `undo` leaves the level as it was last set.

@@ -159,14 +159,16 @@ pub fn Session.respond(edit self, line: Str) -> List<Text> {
 
   claim if command.parse(line) == :undo { @has_undone(old self) }
 
-  // Only the level can change, and only to the one that's typed, in a game that the computer plays.
+  // Only the level can change, and only to the one that's typed, while the computer is playing.
   spec has_computer = not (old @setup).is_person(:first) or not (old @setup).is_person(:second)
   claim @setup
-    == if command.parse(line) is some(:level(:set(level))) and has_computer {
-      Setup { ..old @setup, level }
-    } else {
-      old @setup
-    }
+    == if command.parse(line) is some(:level(:set(level)))
+        and has_computer
+        and not (old @game).is_over() {
+          Setup { ..old @setup, level }
+        } else {
+          old @setup
+        }
 
   claim @style == old @style
 
@@ -335,11 +337,14 @@ fn Session.undo(edit self) -> List<Text> {
 }
 
 fn Session.answer_level(edit self, request: LevelRequest) -> List<Text> {
+  claim if (old @game).is_over() { io.update never called }
+
   if @setup.first == :human and @setup.second == :human { return ["The computer isn't playing."] }
   match request {
     :ask => ["The level is {@setup.level.name}."]
     :unknown => ["Choose easy, normal or hard."]
     :set(level) => {
+      if @game.is_over() { fail Refusal.game_over }
       @setup.level = level
       @write_file()  // The player may quit now, and the game has to resume at this level.
       ["The level is now {level.name}."] + @write_warning()
