@@ -1,8 +1,8 @@
 // These tests run the real main on a simulated machine.
 import random
 import server/scenarios {
-  CommandResult, HostProcess, becomes_true, check_all_or_nothing, read_file, read_file_bytes,
-  run_command, start_command, write_file,
+  CommandResult, HostProcess, becomes_true, check_all_or_nothing, main_host, read_file,
+  read_file_bytes, run_command, start_command, write_file,
 }
 import ./command
 import ./game { Game }
@@ -417,5 +417,19 @@ test "for any options, an error says only what the file holds, and its advice wo
 
     expect run_command("--game g{agreeing}").stdout.contains("Resumed after 24 moves.")
     expect read_file("g") == contents
+  })
+}
+
+// The name of each file on the disk, byte for byte.
+fn file_names() -> List<List<u8>> {
+  main_host().edit_disk(disk => disk.files.keys()).filter_map(name => system.encode_file_name(name))
+}
+
+test "save refuses a name in Latin-1, or one with an arrow key in it" with scenarios {
+  with_tool(() => {
+    name = each(concat(["caf", [0xe9]]), concat(["mi\u{1b}[Dne"]))
+    printed = run_command("--deal 3", input: concat(["save ", name, "\n"])).stdout
+    expect printed.lines().last_items(3)[0] == "Can't save under that name."
+    expect file_names().is_empty()
   })
 }
