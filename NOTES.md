@@ -77,7 +77,9 @@
   But if that move can't be written, `Type save NAME to keep this game.` follows the warning, and the
   game stays open for study, even between two computers.
 - `save NAME` only makes a new file, in the current folder, and leaves any earlier file as it stands.
-  With no name, or more than one word, it isn't a command.
+  With no name, or more than one word, it isn't a command. Only spaces and tabs separate those words.
+- A NAME that isn't UTF-8, or holds U+FFFD or a control character (U+0000 to U+001F, U+007F to
+  U+009F), is answered with `Can't save under that name.`, before any other refusal.
 - If a move or an undo leaves the file behind the game, `Can't save to NAME.` comes once, after the
   standings and any result. If setting the level does, it comes after `The level is now …`, and the
   level is still set. Play goes on, and the next move, undo or setting of the level tries again.

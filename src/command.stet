@@ -29,7 +29,7 @@ pub fn parse(line: Str) -> Command? {
     ["undo" | "u"] => :undo
     ["history"] => :history
     ["level", ..] => :level(parse_level(words[1..]))
-    ["save", _] => :save(try line.words().last())
+    ["save", ..] => :save(try parse_name(line.trim_start()["save".size..]))
     [] | ["look"] => :look
     ["help" | "rules" | "?"] => :help
     ["quit" | "q" | "exit"] => :quit
@@ -44,6 +44,14 @@ fn parse_move(words: [Str]) -> Move? {
     [name] | ["place", name] => :place(try mirrors.cell_named(name))
     else => none
   }
+}
+
+const blanks = ascii_set(" \t")
+
+// Unlike `words`, this leaves a carriage return or a form feed in the name, which is then refused.
+fn parse_name(text: Str) -> Str? {
+  name = text.trim_chars(blanks)
+  if name.is_empty() or name.find_in(blanks) is not none { none } else { name }
 }
 
 fn parse_level(words: [Str]) -> LevelRequest {
@@ -81,7 +89,8 @@ test parse {
 expect parse("  Place\tA1 ") == :play(:place(0))
 expect parse(each("z9", "turn", "turn up", "preview", "a1 b1", "p p a1", "é1")) is none
 expect parse(" SAVE  Mine.txt ") == :save("Mine.txt")
-expect parse(each("save", "save my game")) is none
+expect parse("\tsave\tMine.txt\t") == :save("Mine.txt")
+expect parse(each("save", "save \t", "save my game", "save my\tgame")) is none
 expect parse(each("level", " Level\t")) == :level(:ask)
 expect parse("  LEVEL   Hard ") == :level(:set(:hard))
 expect parse(each("level expert", "level easy hard", "level 2", "level e3")) == :level(:unknown)

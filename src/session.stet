@@ -2,6 +2,7 @@
 // If the game has a file, it keeps that up to date.
 import io
 import random
+import system
 import ./command { LevelRequest }
 import ./computer { Level }
 import ./game { Game, Move, Outcome, Refusal, Seat }
@@ -357,9 +358,18 @@ fn Session.moves(self) -> List<Move> { @history.map(turn => turn.move) }
 fn Session.record(self) -> Record { Record { setup: @setup, moves: @moves() } }
 
 fn Session.save(edit self, name: Str) -> Text {
-  // A name fills only one part of a path, so this fails if it has a slash.
-  @file = game_file.create("./{name}", name, @record()) catch _ { return cant_save(name) }
+  if name.chars.any(char => is_barred_from_names(char)) { return "Can't save under that name." }
+
+  // A name fills only one part of a path, so this fails if it has a slash. A few characters stand
+  // for raw bytes in a path, unless they're escaped.
+  path: Path = "./{system.decode_file_name(name)}"
+  @file = game_file.create(path, name, @record()) catch _ { return cant_save(name) }
   "Saving to {name}."
+}
+
+// A control character, or U+FFFD, which is what bytes that aren't UTF-8 are read as.
+fn is_barred_from_names(char: Char) -> Bool {
+  char is '\0'..='\u{1f}' | '\u{7f}'..='\u{9f}' | '\u{fffd}'
 }
 
 fn Session.write_file(edit self) {

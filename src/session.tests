@@ -572,14 +572,19 @@ test "a second save leaves the first file as it stands" {
 test "a save that's refused changes nothing, so the game is still kept where it was" {
   io.make_folders("old")
   io.save("notes", "Buy more beads.\n")
+  io.save("taken\u{fffd}", "")
   Fs.denied = ["locked"]
   var session = dealt(3, :human, :computer)
   _ = session.respond("save mine")
   before = copy Fs.files
 
-  name =
-    each("notes", "mine", "old", "old/new", "./new", "/new", "new/", ".", "..", "locked", "a\0")
-  expect session.respond("save {name}") == ["Can't save to {name}.", session.prompt()]
+  barred: List<Str> = ["a\0", "old/a\u{7f}", "taken\u{fffd}"]
+  unusable: List<Str> = [
+    "notes", "mine", "old", "old/new", "./new", "/new", "new/", ".", "..", "locked",
+  ]
+  name = each(barred + unusable)
+  answer = if barred.has(name) { "Can't save under that name." } else { "Can't save to {name}." }
+  expect session.respond("save {name}") == [answer, session.prompt()]
   expect Fs.files == before
   _ = session.respond("e5")
   expect io.read_text("mine") == "{deal_3}e5\na1\n"

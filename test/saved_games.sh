@@ -35,6 +35,12 @@ echo save broken | "$PROGRAM" > out
 grep -qxF "Can't save to broken." out
 test ! -e nowhere
 
+# --game finds a file by the name that save was given, even with U+10FE80 in it.
+name=$(printf 'caf\303\251\364\217\272\200')
+printf 'e5\nsave %s\n' "$name" | "$PROGRAM" --deal 3 > out
+"$PROGRAM" --game "$name" < /dev/null > out
+grep -qxF 'Resumed after 2 moves.' out
+
 mkfifo pipe
 is_refused --game pipe
 is_refused --game /dev/zero
