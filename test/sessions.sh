@@ -408,3 +408,109 @@ Player, turn 2 of 12: where does your ruby () go?
 Player, turn 2 of 12: where does your ruby () go?
 The game is left unfinished.
 END
+
+# Options that disagree with a game whose level was changed.
+check '1635917297 3519' 'e3\nlevel easy\nquit\n' \
+  --deal 3 --level hard --game m.txt <<'END'
+Player, turn 1 of 12: where does your aqua [] go?
+Player plays aqua on e3: 0 points
+Computer plays ruby on i1: 2 points
+  ring i1 +2
+Player, turn 2 of 12: where does your ruby () go?
+The level is now easy.
+Player, turn 2 of 12: where does your ruby () go?
+The game is left unfinished.
+END
+refused 'has level easy' --deal 3 --level hard --game m.txt
+refused '--deal and --level' --level normal --first human --deal 4 --game m.txt
+check '2408137711 2014' 'level\nhistory\nquit\n' \
+  --deal 3 --game m.txt <<'END'
+Resumed after 2 moves.
+Player, turn 2 of 12: where does your ruby () go?
+The level is easy.
+Player, turn 2 of 12: where does your ruby () go?
+1. Player plays aqua on e3: 0 points (0 to 0)
+2. Computer plays ruby on i1: 2 points (0 to 2)
+Player, turn 2 of 12: where does your ruby () go?
+The game is left unfinished.
+END
+
+# A finished game keeps its level until a move is taken back.
+printf '%s\n' 'deal 5' 'first human' 'second computer' 'level easy' \
+  e5 i1 a1 b1 h2 c1 b2 d3 f1 c2 h1 c3 'turn bottom' d2 e2 f2 g1 e1 e4 f4 e3 d4 g2 g3 > done.txt
+check '1382504786 1874' 'level hard\nlevel easy\nlevel expert\nlevel\nquit\n' \
+  --game done.txt <<'END'
+Resumed after 24 moves.
+Player      22
+Computer    25
+Computer wins, 25 to 22.
+Type undo, history or quit.
+The game is over.
+Type undo, history or quit.
+The game is over.
+Type undo, history or quit.
+Choose easy, normal or hard.
+Type undo, history or quit.
+The level is easy.
+Type undo, history or quit.
+END
+check '2259166599 3550' 'level normal\nundo\nlevel\nlevel hard\nlevel\nquit\n' \
+  --game done.txt --level easy <<'END'
+Resumed after 24 moves.
+Player      22
+Computer    25
+Computer wins, 25 to 22.
+Type undo, history or quit.
+The game is over.
+Type undo, history or quit.
+Computer takes back ruby on g3
+Player takes back aqua on g2
+Player, turn 12 of 12: where does your aqua [] go?
+The level is easy.
+Player, turn 12 of 12: where does your aqua [] go?
+The level is now hard.
+Player, turn 12 of 12: where does your aqua [] go?
+The level is hard.
+Player, turn 12 of 12: where does your aqua [] go?
+The game is left unfinished.
+END
+
+# Names that save refuses, and one that it doesn't.
+check '4002793817 5603' \
+  'e5\nsave caf\303\251\nsave mi\033[Dne\nsave caf\357\277\275\nsave old/a\177\nsave a\302\233\nsave old/a\nc1\nquit\n' \
+  --deal 3 <<'END'
+Player, turn 1 of 12: where does your aqua [] go?
+Player plays aqua on e5: 2 points
+  ring e5 +2
+Computer plays ruby on a1: 2 points
+  ring a1 +2
+Player, turn 2 of 12: where does your ruby () go?
+Saving to café.
+Player, turn 2 of 12: where does your ruby () go?
+Can't save under that name.
+Player, turn 2 of 12: where does your ruby () go?
+Can't save under that name.
+Player, turn 2 of 12: where does your ruby () go?
+Can't save under that name.
+Player, turn 2 of 12: where does your ruby () go?
+Can't save under that name.
+Player, turn 2 of 12: where does your ruby () go?
+Can't save to old/a.
+Player, turn 2 of 12: where does your ruby () go?
+Player plays ruby on c1: 0 points
+Computer plays ruby on b1: 11 points
+  ring a1 b1 c1 +6, row a1 b1 c1 +3, row a1 b1 +2
+Player, turn 3 of 12: where does your ruby () go?
+The game is left unfinished.
+END
+check '2559757425 2035' 'history\nquit\n' \
+  --game café <<'END'
+Resumed after 4 moves.
+Player, turn 3 of 12: where does your ruby () go?
+1. Player plays aqua on e5: 2 points (2 to 0)
+2. Computer plays ruby on a1: 2 points (2 to 2)
+3. Player plays ruby on c1: 0 points (2 to 2)
+4. Computer plays ruby on b1: 11 points (2 to 13)
+Player, turn 3 of 12: where does your ruby () go?
+The game is left unfinished.
+END
