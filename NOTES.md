@@ -1,9 +1,10 @@
 # Notes
 
 ## Open questions
-- **Should `undo` also take back a change of level?** It doesn't, since that isn't a move, and someone
-  who asks for a gentler opponent and then takes back a blunder still wants one. So rule 7 is read as
-  playing straight to that point and choosing the latest level there.
+- **Does rule 13 cover a save that leaves the file as it was?** Say that a second run plays a move and
+  takes it back, while the first tries no write. The first then goes on saving, since it judges the
+  file by its contents, and they hold nothing of the second's. Going by the file's time would catch
+  this, but a `touch` or a restored copy would then stop a game from being saved.
 
 ## Rules that must always hold
 1. Every bead that I see is a true reflection of one in the triangle.
@@ -13,7 +14,8 @@
 5. A move that's refused costs me nothing.
 6. Until the game is over I always have a move, and we both get the same number of turns.
 7. After an undo or a resume, the game goes on exactly as if I had played straight to that point,
-   the computer's replies and hints included.
+   the computer's replies and hints included. `undo` doesn't take back a change of level, so that's at
+   the level that I set last.
 8. A saved game is never left half written, and saving never destroys a file that isn't this game's.
 9. The points in the history add up to the scores shown.
 10. Changing the level costs me no turn, and changes no bead, tube or score.
@@ -86,7 +88,5 @@
 - If something else changes the file during play, even a second run of the same game, it's no longer
   this game's, so writing to it fails. A run that has been refused stays refused, even if the file
   goes back to what it was. If the file is removed, it's made again.
-- A file is judged by its contents when a write is due, so a change that's been reversed by then
-  doesn't count.
 - Saving recovers after a disk error. But if a failed write reached the file, and the file can't be
   read back to see that, it's treated as another run's, because of rule 13.

@@ -48,7 +48,8 @@ a move to see its picture and points first. There are also `moves`, `hint`, `loo
 repeated. `history` lists the moves that stand, with the scores after each.
 
 `level` names the computer's level, and `level easy`, `level normal` or `level hard` changes it from
-its next move on. That costs no turn, and `undo` doesn't take it back.
+its next move on. That costs no turn, and `undo` doesn't take it back. The level of a finished game
+can't be changed.
 
 ## Saved games
 Start with `--game FILE`, or type `save NAME` to make a new file in the current folder. The file is
@@ -64,8 +65,12 @@ hand, as four settings and then the moves:
     a1
 
 If a write fails, or something else has changed the file, the game says `Can't save to NAME.` and
-goes on. You can then `save` under another name. `--game` refuses a link that leads out of the current
-folder, so give the file's real path.
+goes on. You can then `save` under another name. If that happens on the last move, the game stays open
+for study, so that you still can.
+
+`save` refuses a name that isn't UTF-8, or has U+FFFD or a control character. On a failing disk, a
+`save` that's refused may leave a whole file behind, which isn't kept up to date. `--game` refuses a
+link that leads out of the current folder, so give the file's real path.
 
 ## The rules
 - Each player has a string of 12 beads, in plain view: 6 ruby `()`, 4 aqua `[]` and 2 gold `<>`.
@@ -106,9 +111,10 @@ program doesn't crash or hang.
   the tube already, or the tumble would change nothing. Only an allowed move or an undo changes the
   position, the history or the random numbers that break the computer's ties.
 - **The level.** A `level` command costs no turn, adds nothing to the history, and changes no bead,
-  tube or score. If the computer is playing, it sets the level that you name. No other command changes
-  the level, not even `undo`. Changing it before anyone has moved gives the same settings, position
-  and random numbers as starting at that level. That the rest of the game is the same is only tested.
+  tube or score. If the computer is playing and the game isn't over, it sets the level that you name.
+  Nothing else changes the level, not even `undo`. Changing it before anyone has moved gives the same
+  settings, position and random numbers as starting at that level. That the rest of the game is the
+  same is only tested.
 - **Undo.** It takes back the latest move by a person and the computer's replies, and nothing else.
   The game is then as it was before that move, apart from the level. If no person has moved, it takes
   nothing back.
@@ -119,12 +125,18 @@ program doesn't crash or hang.
 - **History.** It holds the moves that lead from the deal to the position. Each player's points in it
   add up to their score, now and after every earlier move.
 - **Files.** A file is only ever written by a library call that puts the whole of it in place at once.
-  The rest of saving is only tested:
+  Once a game is over, neither resuming it nor anything that you type rewrites its file, unless a move
+  is taken back. While a write is known to have failed, you get a prompt until you quit, even after the
+  last move. The rest of saving is only tested:
+  - A write that fails is noticed and reported, and saving recovers afterward. It doesn't if the write
+    reached the file and the file couldn't be read back, so then `save` under another name.
   - The file is written after each move, undo or change of level, and reads back as it was written.
   - Resuming leaves the file alone, unless it's the computer's turn, when its move is saved.
   - A save survives a kill, a power cut or a failing disk.
-  - `save` never replaces a file, and a file that something else has changed is left alone. But
-    another program's change in the instant before a write can be missed.
+  - `save` never replaces a file, and a file that it makes has exactly the name that you typed.
+  - A file that something else has changed is left alone, whatever you type afterward. But another
+    program's change in the instant before a write can be missed, and so can another run's save of
+    the very same game in the instant after a disk error.
   - No file is touched without `--game` or `save`.
 - **The winner.** The leader is whoever has the higher score, and nobody if the scores are equal.
 
