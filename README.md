@@ -125,18 +125,18 @@ program doesn't crash or hang.
 - **History.** It holds the moves that lead from the deal to the position. Each player's points in it
   add up to their score, now and after every earlier move.
 - **Files.** A file is only ever written by a library call that puts the whole of it in place at once.
-  Once a game is over, neither resuming it nor anything that you type rewrites its file, unless a move
-  is taken back. While a write is known to have failed, you get a prompt until you quit, even after the
-  last move. The rest of saving is only tested:
+  Once a game is over, no command rewrites its file without taking a move back. While a write is known
+  to have failed, you get a prompt until you quit, even after the last move. The rest of saving is
+  only tested:
   - A write that fails is noticed and reported, and saving recovers afterward. It doesn't if the write
     reached the file and the file couldn't be read back, so then `save` under another name.
   - The file is written after each move, undo or change of level, and reads back as it was written.
   - Resuming leaves the file alone, unless it's the computer's turn, when its move is saved.
   - A save survives a kill, a power cut or a failing disk.
   - `save` never replaces a file, and a file that it makes has exactly the name that you typed.
-  - A file that something else has changed is left alone, whatever you type afterward. But another
-    program's change in the instant before a write can be missed, and so can another run's save of
-    the very same game in the instant after a disk error.
+  - Once a write finds that something else has changed the file, it's left alone, whatever you type.
+    But another program's change in the instant before a write can be missed, and so can another run's
+    save of the very same game in the instant after a disk error.
   - No file is touched without `--game` or `save`.
 - **The winner.** The leader is whoever has the higher score, and nobody if the scores are equal.
 
