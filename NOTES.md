@@ -1,11 +1,5 @@
 # Notes
 
-## Open questions
-- **Does rule 13 cover a save that leaves the file as it was?** Say that a second run plays a move and
-  takes it back, while the first tries no write. The first then goes on saving, since it judges the
-  file by its contents, and they hold nothing of the second's. Going by the file's time would catch
-  this, but a `touch` or a restored copy would then stop a game from being saved.
-
 ## Rules that must always hold
 1. Every bead that I see is a true reflection of one in the triangle.
 2. A shape and all its mirror copies score once, and never again.

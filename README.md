@@ -72,6 +72,8 @@ for study, so that you still can.
 `save` that's refused may leave a whole file behind, which isn't kept up to date. `--game` refuses a
 link that leads out of the current folder, so give the file's real path.
 
+A file is judged by its contents, so another run's move that's already been taken back isn't noticed.
+
 ## The rules
 - Each player has a string of 12 beads, in plain view: 6 ruby `()`, 4 aqua `[]` and 2 gold `<>`.
   On a turn, you place the first bead of your string in an empty cell.
