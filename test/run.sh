@@ -1,6 +1,7 @@
 #!/bin/sh
 # Tries the built program, $PROGRAM.
 set -e
+. "$(dirname "$0")/helpers.sh"
 
 printf 'preview e5\ne5\nquit\n' | "$PROGRAM" --deal 1 > out
 grep -qF 'Preview of aqua on e5: 2 points' out
@@ -25,7 +26,4 @@ test "$(opening normal)" != "$hinted"
 test "$(opening easy)" != "$hinted"
 
 # Input that can't be read is reported, and exits with 2.
-status=0
-"$PROGRAM" < . > out 2> errors || status=$?
-test "$status" = 2
-grep -q '^beads: ' errors
+ends_in_error < .

@@ -1,15 +1,7 @@
 #!/bin/sh
 # Tries saved games on a real disk, with the built program, $PROGRAM.
 set -e
-
-# Runs the program, which has to exit with 2 and print only on standard error.
-is_refused() {
-  status=0
-  "$PROGRAM" "$@" < /dev/null > out 2> errors || status=$?
-  test "$status" = 2
-  test ! -s out
-  grep -q '^beads: ' errors
-}
+. "$(dirname "$0")/helpers.sh"
 
 # The game may be outside the current folder, and a link to it stays a link.
 mkdir here
@@ -24,7 +16,7 @@ cp game before
 ln -s ../game here/link
 ln -s .. here/up
 for path in link up/game up/new; do
-  (cd here && is_refused --game "$path")
+  (cd here && is_refused "$path" --game "$path")
 done
 cmp game before
 test ! -e new
@@ -42,8 +34,8 @@ printf 'e5\nsave %s\n' "$name" | "$PROGRAM" --deal 3 > out
 grep -qxF 'Resumed after 2 moves.' out
 
 mkfifo pipe
-is_refused --game pipe
-is_refused --game /dev/zero
+is_refused pipe --game pipe
+is_refused /dev/zero --game /dev/zero
 
 # The longest game to resume, with a million blank lines before its last move.
 "$PROGRAM" --first computer --level hard --deal 1 --game whole > straight

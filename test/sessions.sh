@@ -1,6 +1,7 @@
 #!/bin/sh
 # Whole sessions with undo, history, saved games and levels, through the built program, $PROGRAM.
 set -e
+. "$(dirname "$0")/helpers.sh"
 
 # check CHECKSUM TYPED OPTION...
 # Standard input has the lines to expect after the opening three, without the pictures or the
@@ -13,17 +14,6 @@ check() {
   awk 'NR <= 3 { next } $0 == "" { skip = 21 } skip-- <= 0 && !/ tube /' out > words
   diff - words
   test "$(cksum < out)" = "$checksum"
-}
-
-# refused WORDS OPTION...
-refused() {
-  words=$1
-  shift
-  status=0
-  echo history | "$PROGRAM" "$@" > out 2> errors || status=$?
-  test "$status" = 2
-  test ! -s out
-  grep -qF -e "$words" errors
 }
 
 # Undo and history against the computer.
@@ -97,7 +87,7 @@ The game is left unfinished.
 END
 
 # An option disagrees with that game.
-refused '--second' --game two.txt --deal 11 --second computer
+is_refused '--second' --game two.txt --deal 11 --second computer
 
 # Saving in the middle of a game.
 printf 'Buy more beads.\n' > notes.txt
@@ -193,7 +183,7 @@ END
 
 # A file with a refused move.
 printf 'deal 3\nfirst human\nsecond human\nlevel normal\n\ne3\nd2\nturn bottom\nf3\nturn left\nz9\n' > bad.txt
-refused 'line 10' --game bad.txt
+is_refused 'line 10' --game bad.txt
 
 # Studying a finished game.
 printf '%s\n' 'deal 5' 'first human' 'second human' 'level normal' \
@@ -421,8 +411,8 @@ The level is now easy.
 Player, turn 2 of 12: where does your ruby () go?
 The game is left unfinished.
 END
-refused 'has level easy' --deal 3 --level hard --game m.txt
-refused '--deal and --level' --level normal --first human --deal 4 --game m.txt
+is_refused 'has level easy' --deal 3 --level hard --game m.txt
+is_refused '--deal and --level' --level normal --first human --deal 4 --game m.txt
 check '2408137711 2014' 'level\nhistory\nquit\n' \
   --deal 3 --game m.txt <<'END'
 Resumed after 2 moves.
