@@ -1,0 +1,73 @@
+Beads Among Three Mirrors, deal 10
+Make rings of six and rows of five in one color. Reflections count.
+Type a cell's name, such as e3, or help for the rules and commands.
+
+           .   .   .   .   .   .   .   .   .   .   .   .   .   .
+         .   .   .   .   .   .   .   .   .   .   .   .   .   .   .
+         .   .   .   .   .   .   .   .   .   .   .   .  $$   .   .
+       .   .   .   .   .   .   .   .   .   .   .   .  $$  $$   .   .
+       .   .   .   .   .   .   .   ./\ .   .   .   .  $$  $$   .   .
+     .   .   .   .   .   .   .   . /e5\  .   .   .   .  $$   .   .   .
+     .   .   .   .   .   .   .   ./ e4 \ .   .   .   .   .   .   .   .
+   .   .   .   .   .   .   .   . /d4  f4\  .   .   .   .   .   .   .   .
+   .   .   .   .   .   .   .   ./ d3  f3 \ .   .   .   .   .   .   .   .
+ .   .   .   .   .   .   .   . /c3  e3  g3\  .   .   .   .   .   .   .   .
+ .   .   .   .   .   .   .   ./ c2  e2  g2 \ .   .   .   .   .   .   .   .
+   .   .   .   .   .   .   . /b2  d2  f2  h2\  .   .   .   .   .   .   .
+   .   .   .   .   .   .  $$/ b1  d1  f1  h1 \ .   .   .   .   .   .   .
+     .   .   .   .   .  $$ /$$__c1__e1__g1__i1\  .   .   .   .   .   .
+     .   .   .   .   .  $$  $$   .   .   .   .   .   .   .   .   .   .
+       .   .   .   .   .  $$   .   .   .   .   .   .   .   .   .   .
+       .   .   .   .   .   .   .   .   .   .   .   .   .   .   .   .
+         .   .   .   .   .   .   .   .   .   .   .   .   .   .   .
+         .   .   .   .   .   .   .   .   .   .   .   .   .   .   .
+           .   .   .   .   .   .   .   .   .   .   .   .   .   .
+Computer plays gold on a1: 2 points
+  ring a1 +2
+Computer     2   tube ready    () [] [] [] () [] () () () () <>
+Player       0   tube ready    () () <> <> [] [] [] () [] () () ()
+Player, turn 1 of 12: where does your ruby () go?
+Try i1: 2 points
+  ring i1 +2
+Player, turn 1 of 12: where does your ruby () go?
+The level is now easy.
+Player, turn 1 of 12: where does your ruby () go?
+Try i1: 2 points
+  ring i1 +2
+Player, turn 1 of 12: where does your ruby () go?
+The level is now normal.
+Player, turn 1 of 12: where does your ruby () go?
+
+           .   .   .   .   .   .   .   .   .   .   .   .   .   .
+         .   .   .   .   .  ()   .   .   .  ()   .   .   .   .   .
+         .   .  @@   .   .   .   .   .   .   .   .   .  $$   .   .
+       .   .  @@  @@   .   .   .   .   .   .   .   .  $$  $$   .   .
+       .   .  @@  @@   .   .   .   ./\ .   .   .   .  $$  $$   .   .
+     .   .   .  @@   .   .   .   . /e5\  .   .   .   .  $$   .   .   .
+     .   .   .   .   .   .  ()   ./ e4 \ .  ()   .   .   .   .   .   .
+   .   .   .   .   .   .   .   . /d4  f4\  .   .   .   .   .   .   .   .
+   .  ()   .   .   .   .   .   ./ d3  f3 \ .   .   .   .   .   .  ()   .
+ .   .   .   .   .   .   .   . /c3  ()  g3\  .   .   .   .   .   .   .   .
+ .   .   .   .   .   .   .   ./ c2  e2  g2 \ .   .   .   .   .   .   .   .
+   .   .   .  ()   .   .   . /b2  d2  f2  h2\  .   .   .  ()   .   .   .
+   .   .   .   .   .   .  $$/ b1  d1  f1  h1 \@@   .   .   .   .   .   .
+     .   .   .   .   .  $$ /$$__c1__e1__g1__@@\ @@   .   .   .   .   .
+     .   .   .   .   .  $$  $$   .   .   .  @@  @@   .   .   .   .   .
+       .   .   .   .   .  $$   .   .   .   .  @@   .   .   .   .   .
+       .   .  ()   .   .   .   .   .   .   .   .   .   .  ()   .   .
+         .   .   .   .   .   .   .   .   .   .   .   .   .   .   .
+         .   .   .   .   .   .   .  ()   .   .   .   .   .   .   .
+           .   .   .   .   .   .   .   .   .   .   .   .   .   .
+Player plays ruby on e3: 0 points
+Computer plays ruby on i1: 2 points
+  ring i1 +2
+Computer     4   tube ready    [] [] [] () [] () () () () <>
+Player       0   tube ready    () <> <> [] [] [] () [] () () ()
+Player, turn 2 of 12: where does your ruby () go?
+The level is normal.
+Player, turn 2 of 12: where does your ruby () go?
+1. Computer plays gold on a1: 2 points (2 to 0)
+2. Player plays ruby on e3: 0 points (2 to 0)
+3. Computer plays ruby on i1: 2 points (4 to 0)
+Player, turn 2 of 12: where does your ruby () go?
+The game is left unfinished.
