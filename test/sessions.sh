@@ -36,6 +36,28 @@ finished_game() {
     e5 i1 a1 b1 h2 c1 b2 d3 f1 c2 h1 c3 'turn bottom' d2 e2 f2 g1 e1 e4 f4 e3 d4 g2 g3
 }
 
+# Playing
+
+session 'previews, and moves that are refused'
+prints play_previews_and_refusals \
+  'turn left\np e5\nPlace E3\ne3\npreview e3\npreview turn right\nturn right\nz9\nd1\nturn left\n\nq\n' \
+  --deal 3 --second human
+
+session 'a tumble that scores is listed, previewed and played'
+saved_game 7 human human normal c2 e1 g2 f4 b1 d1 e4 g1 d3 c1 e5 > g
+prints play_scoring_tumble 'moves\npreview turn bottom\nturn bottom\nquit\n' --game g
+
+session 'no move scores'
+saved_game 9 human human normal g2 g3 d2 i1 e1 g1 a1 c3 e5 > g
+prints play_nothing_scores 'm\nlook\nexit\n' --game g
+
+session 'a draw ends the program'
+saved_game 45 human human normal a1 b1 c1 d1 e1 f1 g1 h1 i1 b2 c2 d2 e2 f2 g2 h2 c3 d3 e3 f3 g3 d4 > g
+prints play_to_a_draw 'e4\nf4\nhistory\n' --game g
+
+session 'a game in color'
+prints play_in_color 'e5\nc1\nquit\n' --deal 3 --second human --color always
+
 # Undo and history
 
 session 'undo and history against the computer'
@@ -101,6 +123,22 @@ prints resume_handwritten 'history\nundo\nundo\n' --game hand.txt
 session 'a file with a refused move'
 printf 'deal 3\nfirst human\nsecond human\nlevel normal\n\ne3\nd2\nturn bottom\nf3\nturn left\nz9\n' > bad.txt
 is_refused 'line 10' --game bad.txt
+
+session 'the computer makes the move that was due, and help is printed'
+saved_game 3 human computer normal e5 > g
+prints resume_and_help 'help\nquit\n' --game g
+
+session 'two computers finish their game'
+saved_game 7 computer computer normal \
+  e5 a1 i1 g3 h2 e2 b1 c3 b2 c1 c2 d2 d1 f2 g1 h1 'turn bottom' e4 f4 'turn left' g3 > g
+prints resume_two_computers '' --game g
+
+session 'all four options disagree with the file'
+saved_game 3 human computer easy e3 i1 > g
+held='deal 3 and first human and second computer and level easy'
+options='--deal and --first and --second and --level'
+is_refused "the saved game has $held. To resume it, leave out $options." \
+  --level hard --second human --first computer --deal 4 --game g
 
 # Study
 
