@@ -1,6 +1,6 @@
 import ./board { Color }
 import ./mirrors { Side }
-import ./setup { at }
+import ./fixtures { at }
 
 fn random_position(edit rng: random.Rng, moves: Int) -> Game {
   var game = Game.deal(edit rng)

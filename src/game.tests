@@ -1,5 +1,5 @@
 import ./field
-import ./setup { at, board_with }
+import ./fixtures { at, board_with }
 
 fn all_ruby() -> Game { Game([:ruby; turns_each], [:ruby; turns_each]) }
 

@@ -1,5 +1,5 @@
 import system { FakeDisk }
-import ./record { Setup }
+import ./setup { Setup }
 
 with Fs, Disk, FileInfo, FileControl = FakeDisk.new()
 

@@ -6,8 +6,9 @@ import terminal
 import ./computer { Level }
 import ./game_file
 import ./picture { Style }
-import ./record { Controller, Record, Setup }
+import ./record { Record }
 import ./session { Session }
+import ./setup { Controller, Setup }
 
 // Files are only written by the two calls that put a whole file in place at once.
 claim never uses files except [files.read, io.save_new, io.update]

@@ -1,4 +1,4 @@
-import ./setup { board_with }
+import ./fixtures { board_with }
 
 // The two characters that are printed for a spot, or none if it's outside the view.
 fn printed_at(lines: [Text], spot: Spot) -> Text? {

@@ -1,13 +1,9 @@
 // A game as it's written in a file: four settings, and then a line for each move.
-import random
 import system
 import ./command
 import ./computer { Level }
-import ./game { Game, Move, Seat, all_moves }
-
-pub type Controller = human | computer
-
-pub data Setup { deal: Int, first: Controller, second: Controller, level: Level }
+import ./game { Game, Move, all_moves }
+import ./setup { Controller, Setup }
 
 pub data Record { setup: Setup, moves: List<Move> = [] }
 
@@ -16,29 +12,6 @@ pub data WrongLine { number: Int, expected: Text }
 
 pub WrongLine is Shown {
   fn text(self) -> LogLine { "line {@number}: expected {system.unquoted_line(@expected)}" }
-}
-
-pub spec fn Setup.is_person(self, seat: Seat) -> Bool {
-  (seat == :first and @first == :human) or (seat == :second and @second == :human)
-}
-
-pub fn Setup.controller(self, seat: Seat) -> Controller {
-  match seat {
-    :first => @first
-    :second => @second
-  }
-}
-
-// The game before its first move, and the numbers that will break the computer's ties.
-pub fn Setup.opening(self) -> (Game, random.Rng) {
-  var rng = random.new(@deal)
-  game = Game.deal(edit rng)
-  (game, rng)
-}
-
-// The settings as a file spells them, such as "level hard". Each is named like its option.
-pub fn Setup.spell(self) -> List<Text> {
-  ["deal {@deal}", "first {@first.name}", "second {@second.name}", "level {@level.name}"]
 }
 
 pub fn Record.spell(self) -> Text {

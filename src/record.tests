@@ -1,4 +1,5 @@
-import ./setup { at }
+import random
+import ./fixtures { at }
 
 const settings = "deal 3\nfirst human\nsecond computer\nlevel normal\n"
 const usual = Setup { deal: 3, first: :human, second: :computer, level: :normal }

@@ -9,7 +9,8 @@ import ./game { Game, Move, Outcome, Refusal, Seat }
 import ./game_file { GameFile }
 import ./mirrors
 import ./picture { Style }
-import ./record { Record, Setup }
+import ./record { Record }
+import ./setup { Setup }
 
 // A move that stands, and the points that it earned. An undo goes back to `before` and `rng`.
 data Turn { before: Game, rng: random.Rng, move: Move, points: Int }

@@ -1,8 +1,8 @@
 import io
 import system { FakeDisk }
 import ./board { Color }
-import ./record { Controller }
-import ./setup { board_with }
+import ./fixtures { board_with }
+import ./setup { Controller }
 import ./shapes
 
 with Fs, Disk, FileInfo, FileControl = FakeDisk.new()
