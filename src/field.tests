@@ -2,7 +2,9 @@
 // copies apart by reflecting whole shapes, without looking at which cells they're made of.
 import ./mirrors { Side, Spot }
 
-// One shape as it's seen in the picture.
+// One shape as it's seen in the picture. It isn't paper.Figure, because the proofs rest on that one
+// and this is a second opinion. These come from offsets that are listed by hand, and not from
+// distances, and their copies from reflecting outward, and not from tracing back to the triangle.
 pub data Figure { is_ring: Bool, spots: List<Spot> }
 
 fn figure(is_ring: Bool, spots: [Spot]) -> Figure {

@@ -54,7 +54,9 @@ pub fn traced_back(spots: [Spot], leader: Size) -> List<Spot> {
   traced
 }
 
-// One ring or row, as it's seen in the picture.
+// One ring or row, as it's seen in the picture. These are found by measuring distances, and the
+// build checks `shapes.all` against them. field.tests has a Figure too, which is found another way
+// for the tests. They're kept apart so that one slip can't get past both the proof and the tests.
 pub data Figure { is_ring: Bool, spots: List<Spot> }
 
 // The rings and rows of a patch that reaches past the view on every side.
