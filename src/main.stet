@@ -8,7 +8,7 @@ import ./game_file
 import ./picture { Style }
 import ./record { Record }
 import ./session { Session }
-import ./setup { Controller, Setup }
+import ./setup { Controller, SettingName, Setup }
 
 // Files are only written by the two calls that put a whole file in place at once.
 claim never uses files except [files.read, io.save_new, io.update]
@@ -46,34 +46,38 @@ fn print_lines(lines: [Text]) {
   for line in lines { Console.print(line) }
 }
 
-// An option that was given takes the place of the setting in `other`.
-fn Options.setup(self, other: Setup) -> Setup {
+fn Options.new_setup(self) -> Setup {
   Setup {
-    deal: @deal else other.deal,
-    first: @first else other.first,
-    second: @second else other.second,
-    level: @level else other.level,
+    deal: @deal else Random.below(1_000_000),
+    first: @first else :human,
+    second: @second else :computer,
+    level: @level else :normal,
   }
 }
 
-fn Options.new_setup(self) -> Setup {
-  @setup(Setup { deal: Random.below(1_000_000), first: :human, second: :computer, level: :normal })
-}
-
-// The saved game's settings that the options disagree with, such as "level easy".
-data Disagreement { settings: List<Text> }
-
-Disagreement is Shown {
-  fn text(self) -> LogLine {
-    held = system.unquoted_line(@settings.join(" and "))
-    options = system.unquoted_line(@settings.map(setting => "--{setting.cut(' ').0}").join(" and "))
-    "the saved game has {held}. To resume it, leave out {options}."
+// To resume a game, each option has to be left out, or else be what the game has.
+fn Options.disagrees_with(self, saved: Setup, setting: SettingName) -> Bool {
+  match setting {
+    :deal => @deal is some(deal) and deal != saved.deal
+    :first => @first is some(first) and first != saved.first
+    :second => @second is some(second) and second != saved.second
+    :level => @level is some(level) and level != saved.level
   }
 }
 
 fn Options.check_against(self, saved: Setup) {
-  settings = saved.spell().filter(setting => not @setup(saved).spell().has(setting))
-  if not settings.is_empty() { fail Disagreement { settings } }
+  settings = SettingName.all.filter(setting => @disagrees_with(saved, setting))
+  if not settings.is_empty() { fail Disagreement { saved, settings } }
+}
+
+data Disagreement { saved: Setup, settings: List<SettingName> }
+
+Disagreement is Shown {
+  fn text(self) -> LogLine {
+    held = system.unquoted_line(@settings.map(setting => @saved.spell(setting)).join(" and "))
+    options = system.unquoted_line(@settings.map(setting => "--{setting.name}").join(" and "))
+    "the saved game has {held}. To resume it, leave out {options}."
+  }
 }
 
 // Also returns the number of moves that were read, if the game was resumed.

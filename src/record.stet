@@ -3,7 +3,7 @@ import system
 import ./command
 import ./computer { Level }
 import ./game { Game, Move, all_moves }
-import ./setup { Controller, Setup }
+import ./setup { Controller, SettingName, Setup }
 
 pub data Record { setup: Setup, moves: List<Move> = [] }
 
@@ -15,7 +15,8 @@ pub WrongLine is Shown {
 }
 
 pub fn Record.spell(self) -> Text {
-  (@setup.spell() + @moves.map(move => command.spell(move))).join("\n") + "\n"
+  settings = SettingName.all.map(setting => @setup.spell(setting))
+  (settings + @moves.map(move => command.spell(move))).join("\n") + "\n"
 }
 
 // Fails unless each move is allowed where it stands.

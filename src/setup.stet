@@ -7,6 +7,9 @@ pub type Controller = human | computer
 
 pub data Setup { deal: Int, first: Controller, second: Controller, level: Level }
 
+// A setting has the same name in a file and as an option. They're in the order of a file's lines.
+pub type SettingName = deal | first | second | level
+
 pub spec fn Setup.is_person(self, seat: Seat) -> Bool {
   (seat == :first and @first == :human) or (seat == :second and @second == :human)
 }
@@ -25,7 +28,12 @@ pub fn Setup.opening(self) -> (Game, random.Rng) {
   (game, rng)
 }
 
-// The settings as a file spells them, such as "level hard". Each is named like its option.
-pub fn Setup.spell(self) -> List<Text> {
-  ["deal {@deal}", "first {@first.name}", "second {@second.name}", "level {@level.name}"]
+// A setting as a file spells it, such as "level hard".
+pub fn Setup.spell(self, setting: SettingName) -> Text {
+  match setting {
+    :deal => "deal {@deal}"
+    :first => "first {@first.name}"
+    :second => "second {@second.name}"
+    :level => "level {@level.name}"
+  }
 }
