@@ -2,6 +2,7 @@
 import ./computer { Level }
 import ./game { Move }
 import ./mirrors { Side }
+import ./save_name { SaveRequest }
 
 pub type LevelRequest = ask | set(Level) | unknown
 
@@ -13,7 +14,7 @@ pub type Command =
   | undo
   | history
   | level(LevelRequest)
-  | save(name: Text)
+  | save(SaveRequest)
   | look
   | help
   | quit
@@ -29,7 +30,7 @@ pub fn parse(line: Str) -> Command? {
     ["undo" | "u"] => :undo
     ["history"] => :history
     ["level", ..] => :level(parse_level(words[1..]))
-    ["save", ..] => :save(try parse_name(line.trim_start()["save".size..]))
+    ["save", ..] => :save(try save_name.parse(after_first_word(line, words)))
     [] | ["look"] => :look
     ["help" | "rules" | "?"] => :help
     ["quit" | "q" | "exit"] => :quit
@@ -38,20 +39,15 @@ pub fn parse(line: Str) -> Command? {
   }
 }
 
+// The rest of the line, just as it was typed.
+fn after_first_word(line: Str, words: [Str]) -> Str { line.trim_start()[words[0].size..] }
+
 fn parse_move(words: [Str]) -> Move? {
   match words {
     ["turn", side] => :turn(try Side.from_name(side))
     [name] | ["place", name] => :place(try mirrors.cell_named(name))
     else => none
   }
-}
-
-const blanks = ascii_set(" \t")
-
-// Unlike `words`, this leaves a carriage return or a form feed in the name, which is then refused.
-fn parse_name(text: Str) -> Str? {
-  name = text.trim_chars(blanks)
-  if name.is_empty() or name.find_in(blanks) is not none { none } else { name }
 }
 
 fn parse_level(words: [Str]) -> LevelRequest {
@@ -88,8 +84,11 @@ test parse {
 
 expect parse("  Place\tA1 ") == :play(:place(0))
 expect parse(each("z9", "turn", "turn up", "preview", "a1 b1", "p p a1", "é1")) is none
-expect parse(" SAVE  Mine.txt ") == :save("Mine.txt")
-expect parse("\tsave\tMine.txt\t") == :save("Mine.txt")
+
+expect parse(each(" SAVE  Mine.txt ", "\tsave\tMine.txt\t")) is some(:save(:named(name)))
+  and name.text == "Mine.txt"
+
+expect parse(each("save\rmine", "save mine\u{c}")) == :save(:barred_name)
 expect parse(each("save", "save \t", "save my game", "save my\tgame")) is none
 expect parse(each("level", " Level\t")) == :level(:ask)
 expect parse("  LEVEL   Hard ") == :level(:set(:hard))

@@ -1,4 +1,5 @@
 // The file that a game is kept in. It's only ever written whole, and never over someone else's.
+// Its path is whatever --game names, or a name that save_name.stet has accepted.
 import io
 import ./record { Record }
 

@@ -2,7 +2,6 @@
 // If the game has a file, it keeps that up to date.
 import io
 import random
-import system
 import ./command { LevelRequest }
 import ./computer { Level }
 import ./game { Game, Move, Outcome, Refusal, Seat }
@@ -10,6 +9,7 @@ import ./game_file { GameFile }
 import ./mirrors
 import ./picture { Style }
 import ./record { Record }
+import ./save_name { SaveRequest }
 import ./setup { Setup }
 
 // A move that stands, and the points that it earned. An undo goes back to `before` and `rng`.
@@ -240,7 +240,7 @@ fn Session.obey(edit self, line: Str) -> List<Text> {
     :undo => @undo()
     :history => @list_history()
     :level(request) => @answer_level(request)
-    :save(name) => [@save(name)]
+    :save(request) => [@save(request)]
     :look => @show([])
     :help => help_text.lines().map(text => copy text)
     :quit => {
@@ -358,19 +358,13 @@ fn Session.moves(self) -> List<Move> { @history.map(turn => turn.move) }
 
 fn Session.record(self) -> Record { Record { setup: @setup, moves: @moves() } }
 
-fn Session.save(edit self, name: Str) -> Text {
-  if name.chars.any(char => is_barred_from_names(char)) { return "Can't save under that name." }
+fn Session.save(edit self, request: SaveRequest) -> Text {
+  :named(name) = request else return "Can't save under that name."
+  @file = game_file.create(name.path(), name.text, @record()) catch _ {
+    return cant_save(name.text)
+  }
 
-  // A name fills only one part of a path, so this fails if it has a slash. A few characters stand
-  // for raw bytes in a path, unless they're escaped.
-  path: Path = "./{system.decode_file_name(name)}"
-  @file = game_file.create(path, name, @record()) catch _ { return cant_save(name) }
-  "Saving to {name}."
-}
-
-// A control character, or U+FFFD, which is what bytes that aren't UTF-8 are read as.
-fn is_barred_from_names(char: Char) -> Bool {
-  char is '\0'..='\u{1f}' | '\u{7f}'..='\u{9f}' | '\u{fffd}'
+  "Saving to {name.text}."
 }
 
 fn Session.write_file(edit self) {
