@@ -80,27 +80,29 @@ Disagreement is Shown {
   }
 }
 
-// Also returns the number of moves that were read, if the game was resumed.
-fn open_session(options: Options) -> (Session, Size?) {
+type Origin = new_game | resumed(after_moves: Size)
+
+fn open_session(options: Options) -> (Session, Origin) {
   style = choose_style(options.color)
-  named = options.game else return (Session(options.new_setup(), style), none)
+  named = options.game else return (Session(options.new_setup(), style), :new_game)
   if game_file.open(named.path(), named.text()) is some((file, saved)) {
     options.check_against(saved.setup)
-    return (Session.from_file(file, saved, style), saved.moves.size)
+    return (Session.resume(file, saved, style), :resumed(saved.moves.size))
   }
 
-  fresh = Record { setup: options.new_setup() }
-  (Session.from_file(game_file.create(named.path(), named.text(), fresh), fresh, style), none)
+  setup = options.new_setup()
+  file = game_file.create(named.path(), named.text(), Record { setup })
+  (Session(setup, style, file), :new_game)
 }
 
 fn run(options: Options) {
-  (opened, resumed_after) = open_session(options)
+  (opened, origin) = open_session(options)
   var session = opened
 
   Console.print("Beads Among Three Mirrors, deal {session.setup.deal}")
   Console.print("Make rings of six and rows of five in one color. Reflections count.")
   Console.print("Type a cell's name, such as e3, or help for the rules and commands.")
-  if resumed_after is some(moves) {
+  if origin is :resumed(moves) {
     Console.print("Resumed after {moves.with_noun("move", "moves")}.")
   }
 

@@ -77,13 +77,18 @@ table explain(refusal: Refusal) -> Str {
   :nothing_tumbles => "No loose bead would fall that way."
 }
 
-pub fn Session.new(setup: Setup, style: Style) -> Session {
+// A game with no moves yet. If it has a file, that has to hold this game already.
+pub fn Session.new(setup: Setup, style: Style, take file: GameFile? = none) -> Session {
+  claim result.setup == setup and result.moves().is_empty()
+  claim not result.is_finished()
+  claim io.update never called
+
   (game, rng) = setup.opening()
-  Session { game, setup, style, rng }
+  Session { game, setup, style, rng, file }
 }
 
-// Plays the record's moves, which have to be allowed, and from then on keeps the game in `file`.
-pub fn Session.from_file(take file: GameFile, saved: Record, style: Style) -> Session {
+// Plays the moves that were read from `file`, and goes on keeping the game there.
+pub fn Session.resume(take file: GameFile, saved: Record, style: Style) -> Session {
   claim result.setup == saved.setup and result.moves() == saved.moves
   claim not result.is_finished()
   claim io.update never called

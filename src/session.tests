@@ -624,7 +624,7 @@ test "if the last move can't be written, that's said after the result, with how 
 
 fn resumed(name: Str) -> Session {
   (file, saved) = game_file.open("./{name}", name) else panic("{name} is missing")
-  Session.from_file(file, saved, :plain)
+  Session.resume(file, saved, :plain)
 }
 
 test "a game that's resumed at every prompt is answered like one that's played straight through" {
