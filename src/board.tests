@@ -1,7 +1,7 @@
 import random
+import ./fixtures { at, board_with }
 import ./mirrors { Spot }
 import ./paper
-import ./fixtures { at, board_with }
 
 fn scored(before: Board, name: Str, color: Color) -> Text {
   before.with_bead(at(name), color).shapes_since(before).map(shape => shape.name()).join(", ")

@@ -1,14 +1,10 @@
 import ./board { Color }
+import ./fixtures { at, play_at_random }
 import ./mirrors { Side }
-import ./fixtures { at }
 
 fn random_position(edit rng: random.Rng, moves: Int) -> Game {
   var game = Game.deal(edit rng)
-  for _ in 0..moves {
-    (move, _) = rng.choice(game.choices()) else panic("the game ended early")
-    _ = game.play(move)
-  }
-
+  _ = play_at_random(edit game, edit rng, moves)
   game
 }
 

@@ -5,11 +5,36 @@ import server/scenarios {
   read_file_bytes, run_command, start_command, write_file,
 }
 import ./command
+import ./fixtures { deal_3, first_24_cells }
 import ./game { Game }
 
 fn with_tool(scene: fn()) { scenarios.run(main, autostart: false, scene) }
 
-const first_24_cells = "a1 b1 c1 d1 e1 f1 g1 h1 i1 b2 c2 d2 e2 f2 g2 h2 c3 d3 e3 f3 g3 d4 e4 f4"
+const warning = "Can't save to g.\n"
+const how_to_keep = "Type save NAME to keep this game.\n"
+const study_prompt = "Type undo, history or quit.\n"
+
+// Waits for a prompt, and returns all that's been printed after the first `skipped` bytes.
+fn up_to_prompt(process: HostProcess, skipped: Size) -> Text {
+  prompts = [" go?\n", study_prompt]
+  expect becomes_true(
+    1s,
+    () => prompts.any(prompt => process.stdout()[skipped..].ends_with(prompt)),
+  )
+  copy process.stdout()[skipped..]
+}
+
+fn left_at_prompt(arguments: Str) -> HostProcess {
+  process = start_command(arguments)
+  _ = up_to_prompt(process, 0)
+  process
+}
+
+fn answer_to(process: HostProcess, line: Str) -> Text {
+  printed = process.stdout().size
+  process.type_text("{line}\n")
+  up_to_prompt(process, printed)
+}
 
 test "two people play a game to its end" with scenarios {
   with_tool(() => {
@@ -19,7 +44,7 @@ test "two people play a game to its end" with scenarios {
       (45, 17, 17, "It's a draw, at 17 each."),
     )
 
-    result = run_command("--deal {deal} --second human", input: first_24_cells.replace(" ", "\n"))
+    result = run_command("--deal {deal} --second human", input: first_24_cells)
     expect result.exit_code == 0 and result.stderr == ""
     expect result.stdout.ends_with(
       "\nPlayer 1    {first_score}\nPlayer 2    {second_score}\n{verdict}\n"
@@ -90,10 +115,9 @@ test "the example in README.md plays as it's shown" with scenarios {
 
 test "each line is answered before the next is read" with scenarios {
   with_tool(() => {
-    process = start_command("--deal 1")
-    expect becomes_true(1s, () => process.stdout().ends_with("where does your aqua [] go?\n"))
-    process.type_text("e5\n")
-    expect becomes_true(1s, () => process.stdout().contains("ring e5 +2"))
+    process = left_at_prompt("--deal 1")
+    expect process.stdout().ends_with("where does your aqua [] go?\n")
+    expect answer_to(process, "e5").contains("ring e5 +2")
     process.type_text("quit\n")
     expect process.wait_for_exit(1s) == 0
   })
@@ -136,15 +160,12 @@ test "a wrong option exits with 2" with scenarios {
   })
 }
 
-const deal_3 = "deal 3\nfirst human\nsecond computer\nlevel normal\n"
-
 test "--game writes a new game at once, and has each move by the next prompt" with scenarios {
   with_tool(() => {
-    process = start_command("--deal 3 --game g")
-    expect becomes_true(1s, () => process.stdout().contains("turn 1 of 12"))
+    process = left_at_prompt("--deal 3 --game g")
+    expect process.stdout().contains("turn 1 of 12")
     expect read_file("g") == deal_3 and not process.stdout().contains("Resumed")
-    process.type_text("e5\n")
-    expect becomes_true(1s, () => process.stdout().contains("turn 2 of 12"))
+    expect answer_to(process, "e5").contains("turn 2 of 12")
     process.signal(:kill)
     expect read_file("g") == "{deal_3}e5\na1\n"
   })
@@ -235,7 +256,7 @@ test "of two runs that move at once in one file, one keeps it and the other is t
     two_people = deal_3.replace("computer", "human")
     write_file("g", two_people)
     runs = [start_command("--game g"), start_command("--game g")]
-    expect becomes_true(1s, () => runs.all(run => run.stdout().contains("turn 1 of 12")))
+    for run in runs { expect up_to_prompt(run, 0).contains("turn 1 of 12") }
     moves = ["e5\ne4\n", "a1\nb1\n"]
     for at, run in runs { run.type_text(moves[at] + "quit\n") }
     for run in runs { expect run.wait_for_exit(5s) == 0 }
@@ -244,32 +265,6 @@ test "of two runs that move at once in one file, one keeps it and the other is t
     expect refusals.sorted() == [0, 2]
     expect read_file("g") == two_people + moves[if refusals[0] == 0 { 0 } else { 1 }]
   })
-}
-
-const warning = "Can't save to g.\n"
-const how_to_keep = "Type save NAME to keep this game.\n"
-const study_prompt = "Type undo, history or quit.\n"
-
-// Waits for a prompt, and returns all that's been printed after the first `skipped` bytes.
-fn up_to_prompt(process: HostProcess, skipped: Size) -> Text {
-  prompts = [" go?\n", study_prompt]
-  expect becomes_true(
-    1s,
-    () => prompts.any(prompt => process.stdout()[skipped..].ends_with(prompt)),
-  )
-  copy process.stdout()[skipped..]
-}
-
-fn left_at_prompt(arguments: Str) -> HostProcess {
-  process = start_command(arguments)
-  _ = up_to_prompt(process, 0)
-  process
-}
-
-fn answer_to(process: HostProcess, line: Str) -> Text {
-  printed = process.stdout().size
-  process.type_text("{line}\n")
-  up_to_prompt(process, printed)
 }
 
 test "a run that repeats what another has saved is still refused, and the other goes on saving"
@@ -306,7 +301,7 @@ test "a refused run stays refused when the other takes its move back" with scena
 test "a game whose last move can't be written stays open, and can be saved elsewhere"
     with scenarios {
   with_tool(() => {
-    moves = first_24_cells.replace(" ", "\n") + "\n"
+    moves = first_24_cells + "\n"
     (second, left, verdict) = each(
       ("human", "f4\n", "Player 1 wins, 20 to 19."),
       ("computer", "e4\nf4\n", "Computer wins, 29 to 20."),
@@ -341,7 +336,7 @@ test "a kill or a power cut leaves the file with a move or without it" with scen
 test "a level that's typed before any move gives the same game and file as --level" with scenarios {
   with_tool(() => {
     (other, level) = each(("hard", "easy"), ("easy", "normal"))
-    cells = first_24_cells.replace(" ", "\n") + "\ne5\n"
+    cells = first_24_cells + "\ne5\n"
     started = run_command("--deal 2 --level {level} --game started", input: cells).stdout
     changed =
       run_command("--deal 2 --level {other} --game changed", input: "level {level}\n{cells}").stdout
@@ -405,7 +400,7 @@ test "for any options, an error says only what the file holds, and its advice wo
     }
 
     // The game is finished, so that resuming it leaves the computer nothing to work out.
-    contents.add(first_24_cells.replace(" ", "\n"))
+    contents.add(first_24_cells)
     write_file("g", contents)
     if not held.is_empty() {
       advice = "To resume it, leave out {to_drop.join(" and ")}."

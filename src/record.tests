@@ -1,21 +1,14 @@
 import random
-import ./fixtures { at }
+import ./fixtures { at, deal_3, first_24_cells, play_at_random }
 
-const settings = "deal 3\nfirst human\nsecond computer\nlevel normal\n"
 const usual = Setup { deal: 3, first: :human, second: :computer, level: :normal }
 
 expect Record { setup: usual, moves: [:place(at("e5")), :turn(:left)] }.spell()
-  == "{settings}e5\nturn left\n"
+  == "{deal_3}e5\nturn left\n"
 
 test "a game reads back as it was written, at any point" (setup: Setup, length: u8) {
-  var rng = random.new(length), game = setup.opening().0, moves = List<Move>()
-  for _ in 0..length % 25 {
-    (move, _) = rng.choice(game.choices()) else panic("the game ended early")
-    _ = game.play(move)
-    moves.push(move)
-  }
-
-  written = Record { setup, moves }
+  var rng = random.new(length), game = setup.opening().0
+  written = Record { setup, moves: play_at_random(edit game, edit rng, length % 25) }
   expect parse(written.spell()) == written
 }
 
@@ -46,7 +39,7 @@ test wrong_line {
 
 test "only a move, spelled as moves spells it, can follow the settings" {
   line = each("z9", "place e1", "p e1", "undo", "quit", "turn", "e1 e2", "level easy", "# hi", "é")
-  expect wrong_line("{settings}e3\n\n{line}\nd2\n") == 7
+  expect wrong_line("{deal_3}e3\n\n{line}\nd2\n") == 7
 }
 
 test "a refused move is wrong, even if a later line is no move at all" {
@@ -54,19 +47,13 @@ test "a refused move is wrong, even if a later line is no move at all" {
     ("e3\ne3", 6),
     ("turn left", 5),
     ("e3\nd2\nturn bottom\nf3\nturn left", 9),
-    (
-      "a1 b1 c1 d1 e1 f1 g1 h1 i1 b2 c2 d2 e2 f2 g2 h2 c3 d3 e3 f3 g3 d4 e4 f4 e5".replace(
-        " ",
-        "\n",
-      ),
-      29,
-    ),
+    ("{first_24_cells}\ne5", 29),
   )
 
-  expect wrong_line("{settings}{moves}\nz9\n") == number
+  expect wrong_line("{deal_3}{moves}\nz9\n") == number
 }
 
 test "any text is read, or has a wrong line within it or just past its end" (text: Text) {
-  whole = each("", settings) + text
+  whole = each("", deal_3) + text
   if wrong_line(whole) is some(number) { expect 1 <= number <= whole.lines().size + 1 }
 }

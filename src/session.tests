@@ -1,7 +1,7 @@
 import io
 import system { FakeDisk }
 import ./board { Color }
-import ./fixtures { board_with }
+import ./fixtures { board_with, deal_3, play_at_random }
 import ./setup { Controller }
 import ./shapes
 
@@ -148,12 +148,18 @@ fn try_every_move(before: Game) -> List<(Text, Game)> {
   })
 }
 
+// A move as it's typed, and the game after it.
+fn random_move(before: Game, edit rng: random.Rng) -> (Text, Game) {
+  rng.choice(try_every_move(before)) else panic("there's no move")
+}
+
 test "moves, a preview and a move each print all the shapes, which add up to the points" {
   var most_shapes = 0, scoring_tumbles = 0
   for seed in 0..8 {
     var rng = random.new(seed)
     var session = if seed < 2 { all_ruby() } else { dealt(seed, :human, :human) }
-    while rng.choice(try_every_move(session.game)) is some((line, after)) {
+    while not session.game.is_over() {
+      (line, after) = random_move(session.game, edit rng)
       before = copy session.game
       scoring = try_every_move(before)
         .map(((typed, next)) => true_report(typed, before, next))
@@ -204,7 +210,7 @@ test "the strings, the tubes, the scores and the prompt keep up with a whole gam
     prompt = "Player {mover + 1}, turn {turn / 2 + 1} of 12: where does your {bead} go?"
     expect lines.last_items(3) == standings + [prompt]
 
-    (line, _) = rng.choice(try_every_move(session.game)) else panic("there's no move")
+    (line, _) = random_move(session.game, edit rng)
     lines = session.respond(line)
     scores[mover] += printed_points(lines)
     if line.starts_with("turn") {
@@ -335,11 +341,8 @@ expect help_text.lines().all(line => line.size <= 80)
 // A game between two people, with seven moves left.
 fn late_game(seed: Int) -> Session {
   var rng = random.new(seed), session = dealt(seed, :human, :human)
-  for _ in 0..17 {
-    (line, _) = rng.choice(try_every_move(session.game)) else panic("there's no move")
-    _ = session.respond(line)
-  }
-
+  var game = copy session.game
+  for move in play_at_random(edit game, edit rng, 17) { _ = session.respond(command.spell(move)) }
   session
 }
 
@@ -393,7 +396,7 @@ test "history repeats each move's report, with the scores that the game then had
   seed = each(0..10)
   var rng = random.new(seed), session = dealt(seed, :human, :human), expected = List<Text>()
   for number in 1..=23 {
-    (line, after) = rng.choice(try_every_move(session.game)) else panic("there's no move")
+    (line, after) = random_move(session.game, edit rng)
     reported = session.respond(line)[picture_height + 1]
     expected.push("{number}. {reported} ({after.first.score} to {after.second.score})")
     expect session.respond("history") == expected + [session.prompt()]
@@ -476,7 +479,7 @@ test "a game with undos is answered like one that's played straight through" {
     }
 
     var expected = copy straight[straight.size - 1]
-    (move, _) = rng.choice(try_every_move(expected.game)) else panic("there's no move")
+    (move, _) = random_move(expected.game, edit rng)
     expect move_at(:easy, session) == move_at(:easy, expected)
     for line in ["look", "history", move] { expect session.respond(line) == expected.respond(line) }
     straight.push(expected)
@@ -541,12 +544,10 @@ test "through changes of level and undos, play is like that of a game started at
 
     var expected = Session(Setup { deal: seed, first, second, level }, :plain)
     for move in session.moves() { _ = expected.play(move) }
-    (move, _) = rng.choice(try_every_move(expected.game)) else panic("there's no move")
+    (move, _) = random_move(expected.game, edit rng)
     for line in ["level", move] { expect session.respond(line) == expected.respond(line) }
   }
 }
-
-const deal_3 = "deal 3\nfirst human\nsecond computer\nlevel normal\n"
 
 test "no file is touched until save, which keeps the game there after each move and undo" {
   var session = dealt(3, :human, :computer)
@@ -638,7 +639,7 @@ test "a game that's resumed at every prompt is answered like one that's played s
     expect session.start() == straight.respond("look")
     expect move_at(:easy, session) == move_at(:easy, straight)
 
-    (move, _) = rng.choice(try_every_move(straight.game)) else panic("there's no move")
+    (move, _) = random_move(straight.game, edit rng)
     for line in ["history", if rng.below(4) == 0 { "undo" } else { move[..] }] {
       expect session.respond(line) == straight.respond(line)
     }
@@ -682,7 +683,7 @@ test "a game that's resumed after each change of level goes on like one that's n
   var rng = random.new(seed), straight = easy_game(seed, first, second)
   io.save("game", straight.record().spell())
   while not straight.is_finished() {
-    (move, _) = rng.choice(try_every_move(straight.game)) else panic("there's no move")
+    (move, _) = random_move(straight.game, edit rng)
     for line in ["level {quick_levels[rng.below(2)].name}", "level", move] {
       var session = resumed("game")
       expect session.respond(line) == straight.respond(line)
