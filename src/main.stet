@@ -99,7 +99,7 @@ fn run(options: Options) {
   (opened, origin) = open_session(options)
   var session = opened
 
-  Console.print("Beads Among Three Mirrors, deal {session.setup.deal}")
+  Console.print("Beads Among Three Mirrors, deal {session.history.setup.deal}")
   Console.print("Make rings of six and rows of five in one color. Reflections count.")
   Console.print("Type a cell's name, such as e3, or help for the rules and commands.")
   if origin is :resumed(moves) {

@@ -1,18 +1,35 @@
 import io
+import random
 import system { FakeDisk }
 import ./board { Color }
+import ./computer { Level }
 import ./fixtures { board_with, deal_3, play_at_random }
 import ./setup { Controller }
 import ./shapes
 
 with Fs, Disk, FileInfo, FileControl = FakeDisk.new()
 
-fn dealt(seed: Int, first: Controller, second: Controller) -> Session {
-  Session(Setup { deal: seed, first, second, level: :normal }, :plain)
+fn dealt(seed: Int, first: Controller, second: Controller, level: Level = :normal) -> Session {
+  Session(Setup { deal: seed, first, second, level }, :plain)
 }
 
-fn all_ruby() -> Session {
-  Session { ..dealt(0, :human, :human), game: Game([:ruby; 12], [:ruby; 12]) }
+// A game between two people who have these strings.
+fn with_strings(first: [Color; 12], second: [Color; 12], style: Style = :plain) -> Session {
+  two_people = Setup { deal: 0, first: :human, second: :human, level: :normal }
+  Session { history: history.starting_from(two_people, Game(first, second)), style }
+}
+
+fn all_ruby(style: Style = :plain) -> Session { with_strings([:ruby; 12], [:ruby; 12], style) }
+
+// Changes who plays, and at what level, in the middle of a game.
+fn hand_over(edit session: Session, first: Controller, second: Controller, level: Level = :normal) {
+  changed = Setup { ..session.history.setup, first, second, level }
+  session.history = history.with_setup(session.history, changed)
+}
+
+// A game in which these moves were made, whoever would have chosen them.
+fn replayed(setup: Setup, moves: [Move]) -> Session {
+  Session { history: History.replay(Record { setup, moves }), style: :plain }
 }
 
 fn after_typing(lines: [Str]) -> Session {
@@ -26,7 +43,7 @@ const picture_height = 20
 test "a move is followed by the picture, its shapes, the scores and a prompt" {
   var session = after_typing(["c1", "d1"])
   lines = session.respond("e1")
-  expect lines[1..=picture_height] == picture.draw(session.game.board, :plain)
+  expect lines[1..=picture_height] == picture.draw(session.history.game.board, :plain)
   expect lines[picture_height + 1..] == [
     "Player 1 plays ruby on e1: 6 points",
     "  ring c1 d1 e1 +6",
@@ -57,7 +74,7 @@ test "moves lists a turn of the tube that scores" {
 test "moves says so if nothing scores" {
   var second: [Color; 12] = [:gold; 12]
   second[0] = :aqua
-  var session = Session { ..all_ruby(), game: Game([:ruby; 12], second) }
+  var session = with_strings([:ruby; 12], second)
   for name in ["a1", "i1", "e5"] { _ = session.respond(name) }
   expect session.respond("moves")
     == ["No move scores right now.", "Player 2, turn 2 of 12: where does your gold <> go?"]
@@ -65,7 +82,7 @@ test "moves says so if nothing scores" {
 
 test "a line that isn't an allowed move leaves the game as it was" {
   var session = after_typing(["e3", "turn bottom", "e3"])
-  before = copy session.game
+  before = copy session.history.game
   (line, answer) = each(
     ("e1", "That cell already has a bead."),
     ("p e1", "That cell already has a bead."),
@@ -74,7 +91,7 @@ test "a line that isn't an allowed move leaves the game as it was" {
   )
 
   expect session.respond(line) == [answer, "Player 2, turn 2 of 12: where does your ruby () go?"]
-  expect session.game == before
+  expect session.history.game == before
 }
 
 test "a turn of the tube that would move nothing is refused" {
@@ -98,13 +115,14 @@ fn printed_points(lines: [Text]) -> Int {
 test "a printed preview has the picture and the points of the move itself" {
   seed = each(0..30)
   var rng = random.new(seed), session = dealt(seed, :human, :human)
-  while rng.choice(session.game.choices()) is some((move, _)) {
-    before = copy session.game
+  while rng.choice(session.history.game.choices()) is some((move, _)) {
+    before = copy session.history.game
     previewed = session.respond("preview {command.spell(move)}")
-    expect session.game == before
+    expect session.history.game == before
 
     played = session.respond(command.spell(move))
-    gain = session.game.player(before.to_move()).score - before.player(before.to_move()).score
+    gain =
+      session.history.game.player(before.to_move()).score - before.player(before.to_move()).score
     expect printed_points(previewed) == gain and printed_points(played) == gain
     expect previewed[..picture_height] == played[1..=picture_height]
   }
@@ -158,9 +176,9 @@ test "moves, a preview and a move each print all the shapes, which add up to the
   for seed in 0..8 {
     var rng = random.new(seed)
     var session = if seed < 2 { all_ruby() } else { dealt(seed, :human, :human) }
-    while not session.game.is_over() {
-      (line, after) = random_move(session.game, edit rng)
-      before = copy session.game
+    while not session.history.game.is_over() {
+      (line, after) = random_move(session.history.game, edit rng)
+      before = copy session.history.game
       scoring = try_every_move(before)
         .map(((typed, next)) => true_report(typed, before, next))
         .filter(expected => expected.points > 0)
@@ -196,7 +214,10 @@ test "the strings, the tubes, the scores and the prompt keep up with a whole gam
   seed = each(0..10)
   var rng = random.new(seed), session = dealt(seed, :human, :human)
   symbols = ["()", "[]", "<>"]
-  var strings = [copy session.game.first.string[..], copy session.game.second.string[..]]
+  var strings = [
+    copy session.history.game.first.string[..],
+    copy session.history.game.second.string[..],
+  ]
   var tubes = ["tube ready ", "tube ready "], scores = [0, 0]
   var lines = session.start()
   for turn in 0..24 {
@@ -210,7 +231,7 @@ test "the strings, the tubes, the scores and the prompt keep up with a whole gam
     prompt = "Player {mover + 1}, turn {turn / 2 + 1} of 12: where does your {bead} go?"
     expect lines.last_items(3) == standings + [prompt]
 
-    (line, _) = random_move(session.game, edit rng)
+    (line, _) = random_move(session.history.game, edit rng)
     lines = session.respond(line)
     scores[mover] += printed_points(lines)
     if line.starts_with("turn") {
@@ -246,8 +267,7 @@ test "look and an empty line show the picture and the scores again" {
 }
 
 test "in color, the picture, a preview, the strings and the prompt are all colored" {
-  var session = all_ruby()
-  session.style = :colored
+  var session = all_ruby(:colored)
   expected = picture.draw(board_with(ruby: "e3"), :colored)
   expect session.respond("preview e3")[..picture_height] == expected
 
@@ -274,7 +294,7 @@ test "the computer answers a move, and both are reported under one picture" {
 test "the computer can open the game" {
   var session = dealt(1, :computer, :human)
   expect session.start()[picture_height + 1].starts_with("Computer plays ")
-  expect session.game.to_move() == :second
+  expect session.history.game.to_move() == :second
 }
 
 test "a person and the computer take turns to the end, and the right one is said to win" {
@@ -285,12 +305,12 @@ test "a person and the computer take turns to the end, and the right one is said
 
   var winners = Set<Text>(), tumbles = 0
   for seed in 0..12 {
-    var rng = random.new(seed), session = dealt(seed, first, second)
-    session.setup.level = :easy  // So that the person wins some.
+    // The level is easy, so that the person wins some.
+    var rng = random.new(seed), session = dealt(seed, first, second, :easy)
     var lines = session.start(), reports = read_reports(lines), typed = 0
     while not session.is_finished() {
-      expect session.game.to_move() == person
-      move = computer.choose_move(session.game, :easy, edit rng)
+      expect session.history.game.to_move() == person
+      move = computer.choose_move(session.history.game, :easy, edit rng)
       if move is :turn(_) { tumbles += 1 }
       lines = session.respond(command.spell(move))
       reports.append(read_reports(lines))
@@ -323,17 +343,17 @@ test "a person and the computer take turns to the end, and the right one is said
 test "a hint names a move that's allowed, and changes nothing" {
   var session = dealt(each(0..3), :human, :human)
   for _ in 0..19 {
-    _ = session.respond(command.spell(session.game.choices()[0].0))
+    _ = session.respond(command.spell(session.history.game.choices()[0].0))
   }
 
   before = copy session
   (heading, _) = session.respond("hint")[0].cut(':')
-  expect session.game == before.game
-  var untouched = copy before.rng
-  expect session.rng.next() == untouched.next()
+  expect session.history.game == before.history.game
+  var rng = copy session.history.rng, untouched = copy before.history.rng
+  expect rng.next() == untouched.next()
 
   _ = session.respond(heading.trim_prefix("Try "))
-  expect session.game.to_move() == :first
+  expect session.history.game.to_move() == :first
 }
 
 expect help_text.lines().all(line => line.size <= 80)
@@ -341,14 +361,14 @@ expect help_text.lines().all(line => line.size <= 80)
 // A game between two people, with seven moves left.
 fn late_game(seed: Int) -> Session {
   var rng = random.new(seed), session = dealt(seed, :human, :human)
-  var game = copy session.game
+  var game = copy session.history.game
   for move in play_at_random(edit game, edit rng, 17) { _ = session.respond(command.spell(move)) }
   session
 }
 
 fn move_at(level: Level, session: Session) -> Move {
-  var rng = copy session.rng
-  computer.choose_move(session.game, level, edit rng)
+  var rng = copy session.history.rng
+  computer.choose_move(session.history.game, level, edit rng)
 }
 
 // In these games, each level chooses a different move.
@@ -360,20 +380,20 @@ test "the computer plays at the level that was set" {
   expect Set.of(moves).size == 3
 
   level = each(Level.all)
-  var expected = copy session.game
+  var expected = copy session.history.game
   _ = expected.play(moves[Int(level)])
-  session.setup = Setup { ..session.setup, second: :computer, level }
+  hand_over(edit session, :human, :computer, level)
   _ = session.start()
-  expect session.game == expected
+  expect session.history.game == expected
 }
 
 test "a hint is the hard computer's move and its points, whatever the level" {
   var session = late_game(each(telling_seeds))
-  session.setup.level = each(Level.all)
+  hand_over(edit session, :human, :human, each(Level.all))
   move = move_at(:hard, session)
-  var after = copy session.game
+  var after = copy session.history.game
   _ = after.play(move)
-  expected = true_report("Try {command.spell(move)}", session.game, after)
+  expected = true_report("Try {command.spell(move)}", session.history.game, after)
   expect read_reports(session.respond("hint")) == [expected]
 }
 
@@ -396,7 +416,7 @@ test "history repeats each move's report, with the scores that the game then had
   seed = each(0..10)
   var rng = random.new(seed), session = dealt(seed, :human, :human), expected = List<Text>()
   for number in 1..=23 {
-    (line, after) = random_move(session.game, edit rng)
+    (line, after) = random_move(session.history.game, edit rng)
     reported = session.respond(line)[picture_height + 1]
     expected.push("{number}. {reported} ({after.first.score} to {after.second.score})")
     expect session.respond("history") == expected + [session.prompt()]
@@ -425,9 +445,9 @@ test "undo takes back a move and the reply, newest first, until there's none lef
 test "the computer's opening move can't be taken back" {
   var session = dealt(1, :computer, :human)
   _ = session.start()
-  before = copy session.game
+  before = copy session.history.game
   expect session.respond("undo")[0] == "There's no move to take back."
-  expect session.game == before
+  expect session.history.game == before
 }
 
 test "between two people, undo takes back one move, and a tumble gives back the tube" {
@@ -452,8 +472,7 @@ test "between two people, undo takes back one move, and a tumble gives back the 
 
 // The easy computer has the most ties to break, so it shows best whether it would play the same.
 fn easy_game(seed: Int, first: Controller, second: Controller) -> Session {
-  var session = dealt(seed, first, second)
-  session.setup.level = :easy
+  var session = dealt(seed, first, second, :easy)
   _ = session.start()
   session
 }
@@ -479,7 +498,7 @@ test "a game with undos is answered like one that's played straight through" {
     }
 
     var expected = copy straight[straight.size - 1]
-    (move, _) = random_move(expected.game, edit rng)
+    (move, _) = random_move(expected.history.game, edit rng)
     expect move_at(:easy, session) == move_at(:easy, expected)
     for line in ["look", "history", move] { expect session.respond(line) == expected.respond(line) }
     straight.push(expected)
@@ -507,22 +526,22 @@ test "between two people, no level command changes anything" {
   var session = dealt(3, :human, :human)
   expect session.respond(each("level", "level easy", "level expert", "level easy hard"))
     == ["The computer isn't playing.", session.prompt()]
-  expect session.setup.level == :normal
+  expect session.history.setup.level == :normal
 }
 
 test "the computer's next move is at the level that was typed last" {
   var session = late_game(each(telling_seeds))
   expected = Level.all.map(level => move_at(level, session))
-  last_move = command.spell(session.history[16].move)
+  last_move = command.spell(session.history.turns[16].move)
   _ = session.respond("undo")
-  session.setup.second = :computer
+  hand_over(edit session, :human, :computer)
 
   (earlier, level) = (each(Level.all), each(Level.all))
   for line in ["level {earlier.name}", "level {level.name}", last_move] {
     _ = session.respond(line)
   }
 
-  expect session.moves()[17] == expected[Int(level)]
+  expect session.history.moves()[17] == expected[Int(level)]
 }
 
 // The hard level is too slow for whole games here.
@@ -542,9 +561,8 @@ test "through changes of level and undos, play is like that of a game started at
 
     if rng.below(4) == 0 { _ = session.respond("undo") }
 
-    var expected = Session(Setup { deal: seed, first, second, level }, :plain)
-    for move in session.moves() { _ = expected.play(move) }
-    (move, _) = random_move(expected.game, edit rng)
+    var expected = replayed(Setup { deal: seed, first, second, level }, session.history.moves())
+    (move, _) = random_move(expected.history.game, edit rng)
     for line in ["level", move] { expect session.respond(line) == expected.respond(line) }
   }
 }
@@ -639,7 +657,7 @@ test "a game that's resumed at every prompt is answered like one that's played s
     expect session.start() == straight.respond("look")
     expect move_at(:easy, session) == move_at(:easy, straight)
 
-    (move, _) = random_move(straight.game, edit rng)
+    (move, _) = random_move(straight.history.game, edit rng)
     for line in ["history", if rng.below(4) == 0 { "undo" } else { move[..] }] {
       expect session.respond(line) == straight.respond(line)
     }
@@ -681,9 +699,9 @@ test "a game that's resumed after each change of level goes on like one that's n
   (first, second) = each(pairings[..2])
   seed = each(0..3)
   var rng = random.new(seed), straight = easy_game(seed, first, second)
-  io.save("game", straight.record().spell())
+  io.save("game", straight.history.record().spell())
   while not straight.is_finished() {
-    (move, _) = random_move(straight.game, edit rng)
+    (move, _) = random_move(straight.history.game, edit rng)
     for line in ["level {quick_levels[rng.below(2)].name}", "level", move] {
       var session = resumed("game")
       expect session.respond(line) == straight.respond(line)
@@ -693,8 +711,8 @@ test "a game that's resumed after each change of level goes on like one that's n
 
 test "a hint is the same after an undo or a resume" {
   var session = late_game(each(telling_seeds))
-  session.setup.first = :computer
-  io.save("game", session.record().spell())
+  hand_over(edit session, :computer, :human)
+  io.save("game", session.history.record().spell())
   session = resumed("game")
   hint = session.respond("hint")
   for line in [command.spell(move_at(:easy, session)), "undo"] { _ = session.respond(line) }
@@ -732,7 +750,7 @@ test "after an undo, a studied game is under way again, and its last move ends i
   (first, second) = each(pairings)
   var session = studying(first, second)
   expect session.respond("undo").last_items(1)[0].contains("turn 12 of 12")
-  expect resumed("done").history.size == if second == :human { 23 } else { 22 }
+  expect resumed("done").history.turns.size == if second == :human { 23 } else { 22 }
 
   var quitting = copy session
   expect quitting.respond("quit") == ["The game is left unfinished."]
@@ -751,7 +769,7 @@ test "the level of a finished game can't be set until a move is taken back" {
 
   _ = session.respond("undo")
   expect session.respond("level {level}") == ["The level is now {level}.", session.prompt()]
-  expect resumed("done").setup.level.name == level
+  expect resumed("done").history.setup.level.name == level
 }
 
 test "in study, two people still have no level, and two computers' level can't be set" {
@@ -761,7 +779,7 @@ test "in study, two people still have no level, and two computers' level can't b
   )
   var session = studying(both, both)
   expect session.respond("level hard") == [answer, study_prompt]
-  expect resumed("done").setup.level == :normal
+  expect resumed("done").history.setup.level == :normal
 }
 
 test "a game between two computers can be studied, but has no move to take back" {
@@ -772,7 +790,7 @@ test "a game between two computers can be studied, but has no move to take back"
 
 // The game in `studying`, resumed with its last `count` moves still to play.
 fn nearly_done(first: Controller, second: Controller, count: Size) -> Session {
-  whole = studying(first, second).record()
+  whole = studying(first, second).history.record()
   io.save("done", Record { ..whole, moves: whole.moves[..24 - count] }.spell())
   resumed("done")
 }
@@ -782,7 +800,10 @@ test "whoever moves last, a game that can't be written is then studied as if it 
   var session = nearly_done(first, second, count)
   Fs.denied = ["done"]
   var lines = session.start()
-  while not session.game.is_over() { lines = session.respond(try_every_move(session.game)[0].0) }
+  while not session.history.game.is_over() {
+    lines = session.respond(try_every_move(session.history.game)[0].0)
+  }
+
   expect lines.last_items(4) == unsaved_ending(session, "done")
 
   expect session.respond("save kept") == ["Saving to kept.", study_prompt]
