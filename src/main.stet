@@ -9,6 +9,7 @@ import ./picture { Style }
 import ./record { Record }
 import ./session { Session }
 import ./setup { Controller, SettingName, Setup }
+import ./wording
 
 // Files are only written by the two calls that put a whole file in place at once.
 claim never uses files except [files.read, io.save_new, io.update]
@@ -99,13 +100,8 @@ fn run(options: Options) {
   (opened, origin) = open_session(options)
   var session = opened
 
-  Console.print("Beads Among Three Mirrors, deal {session.history.setup.deal}")
-  Console.print("Make rings of six and rows of five in one color. Reflections count.")
-  Console.print("Type a cell's name, such as e3, or help for the rules and commands.")
-  if origin is :resumed(moves) {
-    Console.print("Resumed after {moves.with_noun("move", "moves")}.")
-  }
-
+  print_lines(wording.greeting(session.history.setup.deal))
+  if origin is :resumed(moves) { Console.print(wording.resumed_after(moves)) }
   print_lines(session.start())
 
   var input = io.stdin()

@@ -2,14 +2,14 @@
 // If the game has a file, it keeps that up to date.
 import io
 import ./command { LevelRequest }
-import ./game { Game, Move, Outcome, Refusal, Seat }
+import ./game { Game, Move, Refusal, Seat }
 import ./game_file { GameFile }
 import ./history { History }
-import ./mirrors
 import ./picture { Style }
 import ./record { Record }
 import ./save_name { SaveRequest }
 import ./setup { Setup }
+import ./wording
 
 pub type Session {
   pub readonly history: History,
@@ -19,15 +19,6 @@ pub type Session {
   has_quit: Bool = false,
 }
   claim if @is_studying { @history.game.is_over() }
-
-const help_text: Str = embed "help.txt"
-
-table explain(refusal: Refusal) -> Str {
-  :game_over       => "The game is over."
-  :cell_taken      => "That cell already has a bead."
-  :already_turned  => "You've already had your one turn of the tube."
-  :nothing_tumbles => "No loose bead would fall that way."
-}
 
 // A game with no moves yet. If it has a file, that has to hold this game already.
 pub fn Session.new(setup: Setup, style: Style, take file: GameFile? = none) -> Session {
@@ -155,7 +146,7 @@ pub fn Session.respond(edit self, line: Str) -> List<Text> {
         and not old @is_studying
         and not (is_allowed_move and @last_write_failed())))
 
-  var lines = @obey(line) catch refusal { [copy explain(refusal)] }
+  var lines = @obey(line) catch refusal { [copy wording.explain(refusal)] }
   if not @is_finished() { lines.push(@prompt()) }
   lines
 }
@@ -166,24 +157,24 @@ fn Session.obey(edit self, line: Str) -> List<Text> {
     io.update never called
   }
 
-  typed = command.parse(line) else return ["That isn't a cell or a command. Type help for a list."]
+  typed = command.parse(line) else return [wording.not_a_command]
   match typed {
     :play(move) => {
       news = @play(move)
       @advance(news)
     }
-    :preview(move) => @preview(move)
+    :preview(move) => wording.preview(@history.game, @style, move, @history.game.preview(move))
     :list_moves => @list_moves()
     :hint => @hint()
     :undo => @undo()
-    :history => @list_history()
+    :history => wording.list_history(@history)
     :level(request) => @answer_level(request)
     :save(request) => [@save(request)]
     :look => @show([])
-    :help => help_text.lines().map(text => copy text)
+    :help => wording.help()
     :quit => {
       @has_quit = true
-      if @history.game.is_over() { [] } else { ["The game is left unfinished."] }
+      if @history.game.is_over() { [] } else { [wording.left_unfinished] }
     }
   }
 }
@@ -208,7 +199,7 @@ fn Session.advance(edit self, take news: List<Text>) -> List<Text> {
   lines.append(@show(unshown) + @write_warning())
   if @history.game.is_over() and @last_write_failed() {
     @is_studying = true
-    lines.push("Type save NAME to keep this game.")
+    lines.push(wording.how_to_keep)
   }
 
   lines
@@ -221,7 +212,7 @@ fn Session.play(edit self, move: Move) -> List<Text> {
   before = copy @history.game
   outcome = @history.play(move)
   @write_file()
-  report(@tell(before, "plays", move), outcome)
+  wording.played(@history.setup, before, move, outcome)
 }
 
 fn Session.undo(edit self) -> List<Text> {
@@ -233,40 +224,39 @@ fn Session.undo(edit self) -> List<Text> {
   }
 
   undone = @history.undo()
-  if undone.is_empty() { return ["There's no move to take back."] }
+  if undone.is_empty() { return [wording.nothing_to_undo] }
 
   @is_studying = false
   @write_file()
-  @show(undone.reversed().map(turn => @tell(turn.before, "takes back", turn.move)))
-    + @write_warning()
+  @show(wording.taken_back(@history.setup, undone)) + @write_warning()
 }
 
 fn Session.answer_level(edit self, request: LevelRequest) -> List<Text> {
   claim if (old @history.game).is_over() { io.update never called }
 
   if @history.setup.first == :human and @history.setup.second == :human {
-    return ["The computer isn't playing."]
+    return [wording.no_computer]
   }
 
   match request {
-    :ask => ["The level is {@history.setup.level.name}."]
-    :unknown => ["Choose easy, normal or hard."]
+    :ask => [wording.level_is(@history.setup.level)]
+    :unknown => [wording.unknown_level]
     :set(level) => {
       if @history.game.is_over() { fail Refusal.game_over }
       @history.set_level(level)
       @write_file()  // The player may quit now, and the game has to resume at this level.
-      ["The level is now {level.name}."] + @write_warning()
+      [wording.level_is_now(level)] + @write_warning()
     }
   }
 }
 
 fn Session.save(edit self, request: SaveRequest) -> Text {
-  :named(name) = request else return "Can't save under that name."
+  :named(name) = request else return wording.barred_name
   @file = game_file.create(name.path(), name.text, @history.record()) catch _ {
-    return cant_save(name.text)
+    return wording.cant_save_to(name.text)
   }
 
-  "Saving to {name.text}."
+  wording.saving_to(name.text)
 }
 
 fn Session.write_file(edit self) {
@@ -277,108 +267,24 @@ fn Session.write_file(edit self) {
 fn Session.last_write_failed(self) -> Bool { @file is some(file) and file.last_write_failed }
 
 fn Session.write_warning(self) -> List<Text> {
-  if @file is some(file) and file.last_write_failed { [cant_save(file.name)] } else { [] }
-}
-
-fn cant_save(name: Str) -> Text { "Can't save to {name}." }
-
-fn Session.list_history(self) -> List<Text> {
-  if @history.turns.is_empty() { return ["No moves yet."] }
-  var lines = List<Text>(), scores = [0, 0]
-  for at, turn in @history.turns {
-    scores[Int(turn.before.to_move())] += turn.points
-    points = turn.points.with_noun("point", "points")
-    lines.push(
-      "{at + 1}. {@tell(turn.before, "plays", turn.move)}: {points} ({scores[0]} to {scores[1]})"
-    )
+  if @file is some(file) and file.last_write_failed {
+    [wording.cant_save_to(file.name)]
+  } else {
+    []
   }
-
-  lines
-}
-
-fn Session.preview(self, move: Move) -> List<Text> {
-  outcome = @history.game.preview(move)
-  picture.draw(outcome.board, @style)
-    + report("Preview of {describe(@history.game, move)}", outcome)
 }
 
 fn Session.list_moves(self) -> List<Text> {
   if @history.game.is_over() { fail Refusal.game_over }
-  scoring = @history.game.choices().filter(((_, outcome)) => outcome.points() > 0)
-  if scoring.is_empty() { return ["No move scores right now."] }
-  var lines = List<Text>()
-  for (move, outcome) in scoring.sorted_by(((_, outcome)) => -outcome.points()) {
-    lines.append(report(command.spell(move), outcome))
-  }
-
-  lines + ["Any other move scores nothing."]
+  wording.list_moves(@history.game.choices())
 }
 
 fn Session.hint(self) -> List<Text> {
   if @history.game.is_over() { fail Refusal.game_over }
   move = @history.choose_move(:hard)
-  report("Try {command.spell(move)}", @history.game.preview(move))
+  wording.hint(move, @history.game.preview(move))
 }
 
-// Such as "Player plays ruby on b1".
-fn Session.tell(self, before: Game, verb: Str, move: Move) -> Text {
-  "{@name(before.to_move())} {verb} {describe(before, move)}"
-}
+fn Session.show(self, news: [Text]) -> List<Text> { wording.position(@history, @style, news) }
 
-fn describe(game: Game, move: Move) -> Text {
-  match move {
-    :place(cell) => "{game.next_bead().name} on {mirrors.cell_name(cell)}"
-    :turn(side) => "a tumble to the {side.name}"
-  }
-}
-
-// The points that a move earns, and the shapes that they come from.
-fn report(heading: Str, outcome: Outcome) -> List<Text> {
-  var lines: List<Text> = ["{heading}: {outcome.points().with_noun("point", "points")}"]
-  for shapes in outcome.shapes.chunks(3) {
-    lines.push("  " + shapes.map(shape => "{shape.name()} +{shape.points()}").join(", "))
-  }
-
-  lines
-}
-
-fn Session.show(self, news: [Text]) -> List<Text> {
-  var lines: List<Text> = [""]
-  lines.append(picture.draw(@history.game.board, @style))
-  lines.extend(news)
-  for seat in Seat.all { lines.push(@standing(seat)) }
-  if @history.game.is_over() { lines.push(@verdict()) }
-  lines
-}
-
-fn Session.name(self, seat: Seat) -> Text {
-  kind = match @history.setup.controller(seat) {
-    :human => "Player"
-    :computer => "Computer"
-  }
-
-  if @history.setup.first == @history.setup.second { "{kind} {Int(seat) + 1}" } else { kind }
-}
-
-// A player's score, and the beads that they have yet to place, with the next one first.
-fn Session.standing(self, seat: Seat) -> Text {
-  player = @history.game.player(seat)
-  score = "{@name(seat).pad_end(10)} {"{player.score}".pad_start(3)}"
-  if @history.game.is_over() { return score }
-  tube = if player.has_turned { "tube turned" } else { "tube ready " }
-  beads = player.string[player.placed..].map(color => @style.bead(color, false))
-  "{score}   {tube}   {beads.join(" ")}".trim_end()
-}
-
-fn Session.verdict(self) -> Text {
-  winner = @history.game.leader() else return "It's a draw, at {@history.game.first.score} each."
-  "{@name(winner)} wins, {@history.game.player(winner).score} to {@history.game.player(winner.other()).score}."
-}
-
-fn Session.prompt(self) -> Text {
-  if @history.game.is_over() { return "Type undo, history or quit." }
-  seat = @history.game.to_move()
-  turn = "turn {@history.game.player(seat).turns_taken() + 1} of {game.turns_each}"
-  color = @history.game.next_bead()
-  "{@name(seat)}, {turn}: where does your {color.name} {@style.bead(color, false)} go?"
-}
+fn Session.prompt(self) -> Text { wording.prompt(@history, @style) }

@@ -4,6 +4,7 @@ import system { FakeDisk }
 import ./board { Color }
 import ./computer { Level }
 import ./fixtures { board_with, deal_3, play_at_random }
+import ./mirrors
 import ./setup { Controller }
 import ./shapes
 
@@ -19,7 +20,7 @@ fn with_strings(first: [Color; 12], second: [Color; 12], style: Style = :plain) 
   Session { history: history.starting_from(two_people, Game(first, second)), style }
 }
 
-fn all_ruby(style: Style = :plain) -> Session { with_strings([:ruby; 12], [:ruby; 12], style) }
+pub fn all_ruby(style: Style = :plain) -> Session { with_strings([:ruby; 12], [:ruby; 12], style) }
 
 // Changes who plays, and at what level, in the middle of a game.
 fn hand_over(edit session: Session, first: Controller, second: Controller, level: Level = :normal) {
@@ -277,12 +278,6 @@ test "in color, the picture, a preview, the strings and the prompt are all color
     == [11, 12, 1]
 }
 
-test "help prints the rules and then the prompt" {
-  var session = all_ruby()
-  expect session.respond("help").join("\n")
-    == "{help_text.trim_end()}\nPlayer 1, turn 1 of 12: where does your ruby () go?"
-}
-
 test "the computer answers a move, and both are reported under one picture" {
   var session = dealt(1, :human, :computer)
   lines = session.respond("e3")
@@ -355,8 +350,6 @@ test "a hint names a move that's allowed, and changes nothing" {
   _ = session.respond(heading.trim_prefix("Try "))
   expect session.history.game.to_move() == :first
 }
-
-expect help_text.lines().all(line => line.size <= 80)
 
 // A game between two people, with seven moves left.
 fn late_game(seed: Int) -> Session {
@@ -628,7 +621,12 @@ test "a write that fails is reported once, after the standings, and play goes on
 const study_prompt = "Type undo, history or quit."
 
 fn unsaved_ending(session: Session, name: Str) -> List<Text> {
-  [session.verdict(), "Can't save to {name}.", "Type save NAME to keep this game.", study_prompt]
+  [
+    wording.verdict(session.history),
+    "Can't save to {name}.",
+    "Type save NAME to keep this game.",
+    study_prompt,
+  ]
 }
 
 test "if the last move can't be written, that's said after the result, with how to keep the game" {
@@ -754,7 +752,7 @@ test "after an undo, a studied game is under way again, and its last move ends i
 
   var quitting = copy session
   expect quitting.respond("quit") == ["The game is left unfinished."]
-  expect session.respond("g3").last() == session.verdict() and session.is_finished()
+  expect session.respond("g3").last() == wording.verdict(session.history) and session.is_finished()
 }
 
 test "the level of a finished game can't be set until a move is taken back" {
@@ -824,5 +822,5 @@ test "a game whose last write succeeds ends the session, though an earlier one f
 
   _ = session.respond("undo")
   Fs.denied = []
-  expect session.respond("g3").last() == session.verdict() and session.is_finished()
+  expect session.respond("g3").last() == wording.verdict(session.history) and session.is_finished()
 }
