@@ -1,5 +1,7 @@
-// A game as its players see it. It takes the lines that they type, and returns the lines to print.
-// If the game has a file, it keeps that up to date.
+// Obeys the lines that the players type, and returns the lines to print. The moves are kept by
+// history.stet, the file by session/saving.stet, and the answers are worded by wording.stet.
+part session/saving
+
 import io
 import ./command { LevelRequest }
 import ./game { Game, Move, Refusal, Seat }
@@ -50,7 +52,9 @@ spec fn Session.awaits_person(self) -> Bool {
 
 // If the game couldn't be written, the session goes on, and `lines` end with its prompt.
 spec fn Session.leaves_a_way_to_save(self, lines: [Text]) -> Bool {
-  if @last_write_failed() and not @has_quit { not @is_finished() and lines.last() == @prompt() }
+  if @stale_file() is not none and not @has_quit {
+    not @is_finished() and lines.last() == @prompt()
+  }
 }
 
 // No person has gained or lost a turn, a bead, the tube or a point since `before`.
@@ -144,7 +148,7 @@ pub fn Session.respond(edit self, line: Str) -> List<Text> {
     == (@has_quit
       or (@history.game.is_over()
         and not old @is_studying
-        and not (is_allowed_move and @last_write_failed())))
+        and not (is_allowed_move and @stale_file() is not none)))
 
   var lines = @obey(line) catch refusal { [copy wording.explain(refusal)] }
   if not @is_finished() { lines.push(@prompt()) }
@@ -179,9 +183,18 @@ fn Session.obey(edit self, line: Str) -> List<Text> {
   }
 }
 
-// Lets the computer make any moves that are due. The picture is shown once for a person's move and
-// the reply to it, so that the news of both is next to the prompt.
+// What follows the start of a session, or a person's move: the computer's moves, a warning if the
+// game couldn't be written, and study if it's then over.
 fn Session.advance(edit self, take news: List<Text>) -> List<Text> {
+  var lines = @play_computers_moves(news)
+  lines.append(@write_warning())
+  lines.append(@study_if_ending_is_unsaved())
+  lines
+}
+
+// Makes any moves that are due, and shows the picture. It's shown once for a person's move and the
+// reply to it, so that the news of both is next to the prompt.
+fn Session.play_computers_moves(edit self, take news: List<Text>) -> List<Text> {
   // The computer makes each move that's its own, and never a person's.
   claim @leaves_people_as_in(old @history.game) and @awaits_person()
   claim @history.continues(old @history)
@@ -196,12 +209,7 @@ fn Session.advance(edit self, take news: List<Text>) -> List<Text> {
     if @history.is_computers_turn() { lines.append(@show(replace(edit unshown, []))) }
   }
 
-  lines.append(@show(unshown) + @write_warning())
-  if @history.game.is_over() and @last_write_failed() {
-    @is_studying = true
-    lines.push(wording.how_to_keep)
-  }
-
+  lines.append(@show(unshown))
   lines
 }
 
@@ -247,30 +255,6 @@ fn Session.answer_level(edit self, request: LevelRequest) -> List<Text> {
       @write_file()  // The player may quit now, and the game has to resume at this level.
       [wording.level_is_now(level)] + @write_warning()
     }
-  }
-}
-
-fn Session.save(edit self, request: SaveRequest) -> Text {
-  :named(name) = request else return wording.barred_name
-  @file = game_file.create(name.path(), name.text, @history.record()) catch _ {
-    return wording.cant_save_to(name.text)
-  }
-
-  wording.saving_to(name.text)
-}
-
-fn Session.write_file(edit self) {
-  current = @history.record()
-  if edit @file is some(file) { file.write(current) }
-}
-
-fn Session.last_write_failed(self) -> Bool { @file is some(file) and file.last_write_failed }
-
-fn Session.write_warning(self) -> List<Text> {
-  if @file is some(file) and file.last_write_failed {
-    [wording.cant_save_to(file.name)]
-  } else {
-    []
   }
 }
 
