@@ -238,5 +238,6 @@ pub fn Game.choices(self) -> List<(Move, Outcome)> {
   choices
 }
 
-// A bead may go in any empty cell, so this means that the player to move is never stuck.
+// Some cell is always empty, so nobody is ever forced to turn the tube. `Game.choices` claims less,
+// since the move that it promises could be a tumble.
 pub proof fn there_is_always_room(game: Game) { claim game.board.beads.has(none) }

@@ -142,6 +142,8 @@ pub fn History.undo(edit self) -> List<Turn> {
 // The latest move by a person is gone, with the computer's replies and nothing else, and the game
 // and the computer are as they were before it. If no person has moved, nothing is taken back.
 pub spec fn History.has_undone(self, before: History) -> Bool {
+  opaque  // Callers only pass this on, and their proofs are far slower if they look inside it.
+
   kept = @turns.size
   kept <= before.turns.size
     and identical(@turns, before.turns[..kept])

@@ -1,9 +1,9 @@
 // Obeys the lines that the players type, and returns the lines to print. The moves are kept by
 // history.stet, the file by session/saving.stet, and the answers are worded by wording.stet.
-part session/saving
+part session/rules, session/saving
 
 import io
-import ./command { LevelRequest }
+import ./command { Command, LevelRequest }
 import ./game { Game, Move, Refusal, Seat }
 import ./game_file { GameFile }
 import ./history { History }
@@ -45,25 +45,6 @@ pub fn Session.is_finished(self) -> Bool {
   @has_quit or (@history.game.is_over() and not @is_studying)
 }
 
-// Nobody is left typing moves for the computer.
-spec fn Session.awaits_person(self) -> Bool {
-  @history.game.is_over() or @history.setup.is_person(@history.game.to_move())
-}
-
-// If the game couldn't be written, the session goes on, and `lines` end with its prompt.
-spec fn Session.leaves_a_way_to_save(self, lines: [Text]) -> Bool {
-  if @stale_file() is not none and not @has_quit {
-    not @is_finished() and lines.last() == @prompt()
-  }
-}
-
-// No person has gained or lost a turn, a bead, the tube or a point since `before`.
-spec fn Session.leaves_people_as_in(self, before: Game) -> Bool {
-  every seat: Seat {
-    if @history.setup.is_person(seat) { @history.game.player(seat) == before.player(seat) }
-  }
-}
-
 // Plays until a person has to move. If nobody does, that's the whole game.
 pub fn Session.start(edit self) -> List<Text> {
   claim @leaves_people_as_in(old @history.game) and @awaits_person()
@@ -77,78 +58,29 @@ pub fn Session.start(edit self) -> List<Text> {
   lines
 }
 
+// The rules that these claims name are spelled out in session/rules.stet.
 pub fn Session.respond(edit self, line: Str) -> List<Text> {
-  // Only an undo or a move that's allowed changes the game, or how the computer will play.
-  spec is_allowed_move =
-    command.parse(line) is some(:play(move)) and (old @history.game).preview(move) returns _
-  claim if not is_allowed_move and command.parse(line) != :undo {
-    @history.game == old @history.game
-      and identical(@history.rng, old @history.rng)
-      and identical(@history.turns, old @history.turns)
-  }
+  spec typed = command.parse(line)
+  spec allowed = (old self).allowed_move(typed)
 
-  claim if command.parse(line) == :undo { @history.has_undone(old @history) }
+  // An allowed move is played, an undo takes one back, and no other line changes the game.
+  claim if allowed is some(move) { Game.play(move: move) returned _ }
+  claim if allowed is some(move) { @has_recorded(move, old @history) }
+  claim if allowed is some(move) { @has_scored_as_previewed(move, old @history.game) }
+  claim if typed == :undo { @history.has_undone(old @history) }
+  claim if typed != :undo and allowed is none { @leaves_game_as_in(old @history) }
 
-  // Only the level can change, and only to the one that's typed, while the computer is playing.
-  spec has_computer =
-    not (old @history.setup).is_person(:first) or not (old @history.setup).is_person(:second)
-  claim @history.setup
-    == if command.parse(line) is some(:level(:set(level)))
-        and has_computer
-        and not (old @history.game).is_over() {
-          Setup { ..old @history.setup, level }
-        } else {
-          old @history.setup
-        }
-
-  claim @style == old @style
-
-  // Whatever follows `level`, it costs no turn, and changes no bead, tube or score.
-  claim if command.parse(line) is some(:level(_)) {
-    @history.game == old @history.game
-      and @history.moves() == (old self).history.moves()
-      and @is_finished() == (old self).is_finished()
-  }
-
-  // A person's allowed move is made, takes one turn, and earns what its preview said.
-  spec mover = (old @history.game).to_move()
-  claim if command.parse(line) is some(:play(move))
-      and (old @history.game).preview(move) returns previewed
-      and @history.setup.is_person(mover) {
-    spec was = (old @history.game).player(mover)
-    Game.play(move: move) returned _
-      and @history.game.player(mover).turns_taken() == was.turns_taken() + 1
-      and @history.game.player(mover).score == was.score + previewed.points()
-  }
-
-  // It's added to the history, and so is any reply.
-  claim if command.parse(line) is some(:play(move)) and is_allowed_move {
-    spec count = (old @history.turns).size
-    @history.continues(old @history)
-      and @history.turns.size > count
-      and @history.turns[count].move == move
-  }
-
-  // One person's line makes no move for another.
-  claim if @history.setup.is_person(mover.other())
-      and @history.setup.is_person(mover)
-      and command.parse(line) != :undo {
-    @history.game.player(mover.other()) == (old @history.game).player(mover.other())
-  }
-
-  // The computer makes any reply that's due.
+  // Each player takes their own turns.
+  claim if typed != :undo { @leaves_other_person_as_in(old @history.game) }
   claim if (old self).awaits_person() { @awaits_person() }
 
-  // Nobody is told that the game can't be saved, and then left without a prompt.
-  claim if not (old self).is_finished() { @leaves_a_way_to_save(result) }
+  // Only the level can change, and only while the computer is playing and the game isn't over.
+  claim @history.setup == (old self).setup_after(typed) and @style == old @style
 
-  // A line ends the session early only if it says to.
-  claim @has_quit == (old @has_quit or command.parse(line) == :quit)
-  claim @is_finished()
-    == (@has_quit
-      or (@history.game.is_over()
-        and not old @is_studying
-        and not (is_allowed_move and @stale_file() is not none)))
+  // The session ends just when it should, and never strands a game that couldn't be written.
+  claim @has_quit == (old @has_quit or typed == :quit)
+  claim @is_finished() == @should_finish(old @is_studying, has_moved: allowed is not none)
+  claim if not (old self).is_finished() { @leaves_a_way_to_save(result) }
 
   var lines = @obey(line) catch refusal { [copy wording.explain(refusal)] }
   if not @is_finished() { lines.push(@prompt()) }
@@ -224,6 +156,7 @@ fn Session.play(edit self, move: Move) -> List<Text> {
 }
 
 fn Session.undo(edit self) -> List<Text> {
+  claim @history.has_undone(old @history)
   claim if @history.turns.size == (old @history.turns).size { io.update never called }
 
   // An undo never ends the session.
