@@ -82,17 +82,17 @@ pub fn Session.respond(edit self, line: Str) -> List<Text> {
   claim @is_finished() == @should_finish(old @is_studying, has_moved: allowed is not none)
   claim if not (old self).is_finished() { @leaves_a_way_to_save(result) }
 
+  // Whatever is typed, a finished game's file is rewritten only if a move is taken back.
+  claim if (old @history.game).is_over() and @history.turns.size >= (old @history.turns).size {
+    io.update never called
+  }
+
   var lines = @obey(line) catch refusal { [copy wording.explain(refusal)] }
   if not @is_finished() { lines.push(@prompt()) }
   lines
 }
 
 fn Session.obey(edit self, line: Str) -> List<Text> {
-  // Whatever is typed, a finished game's file is rewritten only if a move is taken back.
-  claim if (old @history.game).is_over() and @history.turns.size >= (old @history.turns).size {
-    io.update never called
-  }
-
   typed = command.parse(line) else return [wording.not_a_command]
   match typed {
     :play(move) => {
@@ -118,6 +118,8 @@ fn Session.obey(edit self, line: Str) -> List<Text> {
 // What follows the start of a session, or a person's move: the computer's moves, a warning if the
 // game couldn't be written, and study if it's then over.
 fn Session.advance(edit self, take news: List<Text>) -> List<Text> {
+  claim if (old @history.game).is_over() { io.update never called }
+
   var lines = @play_computers_moves(news)
   lines.append(@write_warning())
   lines.append(@study_if_ending_is_unsaved())
