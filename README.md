@@ -1,9 +1,16 @@
 # Beads Among Three Mirrors
 
-A placement game inside a kaleidoscope, for the terminal. Two players take turns putting colored
-beads in one small triangle, and three mirrors repeat it across the picture. Rings and rows score
-wherever they appear, so a bead beside a mirror can complete a shape with itself.
+This is a placement game inside a kaleidoscope, which you play in a terminal against the computer or
+another person. You take turns putting colored beads in one small triangle, and three mirrors repeat
+it across the picture. Rings and rows score wherever they appear, so a bead beside a mirror can
+complete a shape with itself.
 
+## An example
+
+Build the game with `stet build`, which writes it to `tmp/main`. This command plays two moves against
+the computer, `e5` and `c1`, and shows the end of what's printed:
+
+    $ printf 'e5\nc1\n' | tmp/main --deal 3 | tail -n 27
                .   .   .   .   .   .   .   .   .   .   .  @@   .   .
              .   .   .   .   .   .   .   .   .   .   .  @@  @@   .   .
              .   .   .   .   .   .   .  ##   .   .   .  @@  @@  @@   .
@@ -30,32 +37,52 @@ wherever they appear, so a bead beside a mirror can complete a shape with itself
     Player       2   tube ready    () <> <> () [] () () () [] []
     Computer    13   tube ready    () () () <> [] () [] <> [] []
     Player, turn 3 of 12: where does your ruby () go?
+    The game is left unfinished.
 
-## Running it
+The triangle is in the middle, where each empty cell shows its name, and all the rest is reflection.
+Under the picture are the latest moves, and each player's score and remaining beads.
 
-    stet build
-    tmp/main                            # play the computer
-    tmp/main --level easy               # or normal, or hard
-    tmp/main --second human             # two people
-    tmp/main --first computer           # watch the computer play itself
-    tmp/main --deal 3                   # type e5 and then c1 to get the picture above
-    tmp/main --game mine.txt            # keep the game in a file, or resume the one that's there
+## The rules
+- Each player has a string of 12 beads, in plain view: 6 ruby `()`, 4 aqua `[]` and 2 gold `<>`.
+  On a turn, you place the first bead of your string in an empty cell.
+- A **ring** is six beads of one color around a point, and a **row** is five that zigzag parallel to
+  a mirror. Whoever completes one scores it, whoever placed its other beads. It's worth 2 for each
+  real bead in a ring, and 1 in a row. A shape and all its mirror copies score once.
+- Beads in a shape are set (`@@`, `##`, `$$`), and the others are loose. Once a game, you may spend
+  your turn to **turn the tube**. The loose beads fall straight toward one mirror, and you score any
+  shapes that they make.
+- After 12 turns each, the higher score wins. Equal scores are a draw.
 
-Type a cell's name, such as `e3`, or `turn left`, `turn right` or `turn bottom`. Put `preview` before
-a move to see its picture and points first. There are also `moves`, `hint`, `look`, `help` and `quit`.
+## Playing a game
 
-`undo` (or `u`) takes back the latest move by a person, with any reply by the computer, and can be
-repeated. `history` lists the moves that stand, with the scores after each.
+    tmp/main                     # play the computer
+    tmp/main --level easy        # choose how well it plays: easy, normal or hard
+    tmp/main --second human      # play another person
+    tmp/main --first computer    # watch the computer play itself
+    tmp/main --deal 3            # play a numbered deal of the beads, and not a random one
+    tmp/main --game mine.txt     # keep the game in a file, or resume the one that's there
 
-`level` names the computer's level, and `level easy`, `level normal` or `level hard` changes it from
-its next move on. That costs no turn, and `undo` doesn't take it back. The level of a finished game
-can't be changed.
+| Type | To |
+|-|-|
+| a cell's name, such as `e3` | Place your bead there. |
+| `turn left`, `turn right` or `turn bottom` | Turn the tube. |
+| `preview` and a move | See that move's picture and points first. |
+| `moves` | List the moves that score now. |
+| `hint` | Ask what the hard computer would play. |
+| `undo` or `u` | Take back the latest move by a person, with any reply by the computer. You can repeat it. |
+| `history` | List the moves that stand, with the scores after each. |
+| `level` | See the computer's level. |
+| `level easy`, `level normal` or `level hard` | Change the level from the computer's next move on. |
+| `save NAME` | Keep the game in a new file in the current folder. |
+| `look`, `help` or `quit` | See the picture again, read the rules, or leave. |
+
+Changing the level costs no turn, and `undo` doesn't take it back. The level of a finished game can't
+be changed.
 
 ## Saved games
-Start with `--game FILE`, or type `save NAME` to make a new file in the current folder. The file is
-then written after each move, undo or change of level, and `--game FILE` resumes it at the level that
-was set last. A finished game resumes for study, with `undo` and `history`. You can write one by
-hand, as four settings and then the moves:
+Once you start with `--game FILE` or type `save NAME`, the file is written after each move, undo or
+change of level. `--game FILE` resumes it at the level that was set last. A finished game resumes for
+study, with `undo` and `history`. You can also write a file by hand, as four settings and then the moves:
 
     deal 3
     first human
@@ -68,80 +95,57 @@ If a write fails, or something else has changed the file, the game says `Can't s
 goes on. You can then `save` under another name. If that happens on the last move, the game stays open
 for study, so that you still can.
 
-`save` refuses a name that isn't UTF-8, or has U+FFFD or a control character. On a failing disk, a
-`save` that's refused may leave a whole file behind, which isn't kept up to date. `--game` refuses a
-link that leads out of the current folder, so give the file's real path.
-
-A file is judged by its contents, so another run's move that's already been taken back isn't noticed.
-
-## The rules
-- Each player has a string of 12 beads, in plain view: 6 ruby `()`, 4 aqua `[]` and 2 gold `<>`.
-  On a turn, you place the first bead of your string in an empty cell.
-- A **ring** is six beads of one color around a point, and a **row** is five that zigzag parallel to
-  a mirror. Whoever completes one scores it: 2 for each real bead in a ring, and 1 in a row. A shape
-  and all its mirror copies score once.
-- Beads in a shape are set (`@@`, `##`, `$$`). Once a game, in place of a bead, you may **turn the
-  tube**. The loose beads fall straight toward one mirror, and you score any shapes that they make.
-- After 12 turns each, the higher score wins.
+### The limits of saving
+- A file is judged by its contents, so another run's move that's already been taken back isn't noticed.
+- A run that has found its file changed stays refused, even if the file goes back to what it was.
+  If the file is removed, it's made again.
+- Another program's change in the instant before a write can be missed. So can another run's save of
+  the very same game in the instant after a disk error.
+- Saving recovers after a disk error, unless the write reached the file and the file couldn't be read
+  back. It's then treated as another run's, so `save` under another name.
+- On a failing disk, a `save` that's refused may leave a whole file behind, which isn't kept up to date.
+- `save` refuses a name that isn't UTF-8, or has U+FFFD or a control character.
+- `--game` refuses a link that leads out of the current folder, so give the file's real path.
 
 ## What's proved
-The proofs are about the game inside the program. Three things are only tested, for every rule below:
-that what you type is read as the right command or option, that what's printed is right, and that the
-program doesn't crash or hang.
+The proofs are about the game inside the program. `stet prove` checks them.
 
-- **Reflections.** A spot's image in a mirror is where a real mirror would put it. Each spot in the
-  view shows the cell that it's a reflection of, which the build checks spot by spot.
-- **Shapes.** A shape is complete exactly when its cells hold one color, and is worth 2 for each
-  real bead in a ring and 1 in a row. A bead is set exactly when it's in a complete shape. The build
-  checks that every ring and row in the picture is known to the game, that mirror copies count as one
-  shape, and that nothing else counts as a shape.
-- **Scoring once.** A move scores exactly the shapes that it completes. The two scores always add up
-  to the points of the complete shapes, and no move breaks a shape or takes a point away.
-- **Placing.** A placement puts the mover's next bead in the named cell, leaves every other cell
-  alone, and uses up that one bead. It's only tested that a dealt string has the right beads.
-- **Previews.** A move leaves the board that its preview gave, and adds exactly the previewed points
-  to the mover's score, and none to the other's.
-- **The tube.** Nobody turns it twice, and turning it uses no bead. A tumble keeps the number of
-  beads of each color, and leaves set beads in place. That the loose ones fall, and where they land,
-  is only tested.
-- **Turns.** Turns alternate, and the game ends exactly when both players have had 12. Until then
-  the player to move has a move, and may take any empty cell. It's only tested that `moves`, `hint`
-  and the computer consider every allowed move.
-- **Typed moves.** An allowed move that you type is played, takes one turn, and earns its previewed
-  points. The computer takes each of its own turns and none of yours. Only quitting ends a game early.
-- **Refusals.** A move is refused only if the game is over, the cell is taken, the player has turned
-  the tube already, or the tumble would change nothing. Only an allowed move or an undo changes the
-  position, the history or the random numbers that break the computer's ties.
-- **The level.** A `level` command costs no turn, adds nothing to the history, and changes no bead,
-  tube or score. If the computer is playing and the game isn't over, it sets the level that you name.
-  Nothing else changes the level, not even `undo`. Changing it before anyone has moved gives the same
-  settings, position and random numbers as starting at that level. That the rest of the game is the
-  same is only tested.
-- **Undo.** It takes back the latest move by a person and the computer's replies, and nothing else.
-  The game is then as it was before that move, apart from the level. If no person has moved, it takes
-  nothing back.
-- **Going on the same.** The same deal, players and moves give the same position and random numbers,
-  whether you got there by undos, by resuming or by playing straight through, and at whatever levels.
-  A game resumes with just the settings and moves that were read. It's only tested that hints are then
-  the same, and that replies are too at the same level.
-- **History.** It holds the moves that lead from the deal to the position. Each player's points in it
-  add up to their score, now and after every earlier move.
-- **Files.** A file is only ever written by a library call that puts the whole of it in place at once.
-  Once a game is over, no command rewrites its file without taking a move back. While a write is known
-  to have failed, you get a prompt until you quit, even after the last move. The rest of saving is
-  only tested:
-  - A write that fails is noticed and reported, and saving recovers afterward. It doesn't if the write
-    reached the file and the file couldn't be read back, so then `save` under another name.
-  - The file is written after each move, undo or change of level, and reads back as it was written.
-  - Resuming leaves the file alone, unless it's the computer's turn, when its move is saved.
-  - A save survives a kill, a power cut or a failing disk.
-  - `save` never replaces a file, and a file that it makes has exactly the name that you typed.
-  - Once a write finds that something else has changed the file, it's left alone, whatever you type.
-    But another program's change in the instant before a write can be missed, and so can another run's
-    save of the very same game in the instant after a disk error.
-  - No file is touched without `--game` or `save`.
-- **The winner.** The leader is whoever has the higher score, and nobody if the scores are equal.
+- **The picture.** Each spot shows the cell that real mirrors would show there. The game's shapes are
+  exactly the picture's rings and rows, with mirror copies counted as one.
+- **Scoring.** A move scores exactly the shapes that it completes, at the points in the rules. No shape
+  scores twice or is broken, and nobody loses a point. Whoever has the higher score leads.
+- **Previews.** A move leaves the board that its preview gave, and earns the mover just those points.
+- **Moves.** A placement puts your next bead in the cell that you named, and changes no other. Nobody
+  turns the tube twice. A tumble uses no bead, loses none, makes none and moves no set bead.
+- **Turns.** Turns alternate until both players have had 12, and there's always an empty cell. The
+  computer takes each of its own turns and none of yours. Only quitting ends a game early.
+- **Refusals.** Your move is played unless the game is over, the cell is taken, you've turned the tube
+  already, or the tumble would change nothing. A refused move changes nothing.
+- **The level.** Only a `level` command changes it, while the computer is playing and the game isn't
+  over. That changes no turn, bead, tube or score.
+- **History.** It holds the moves that lead to the position, and its points add up to the scores.
+- **Undo and resuming.** An undo goes back to just before the latest move by a person, apart from the
+  level. A game resumes with the settings and moves that were read. The same deal, players and moves
+  always give the same position, and the same random numbers for breaking the computer's ties.
+- **Files.** A file is only written by library calls that put the whole of it in place at once. No
+  command rewrites a finished game's file without taking a move back. While a write is known to have
+  failed, you get a prompt until you quit.
 
-How well the computer plays is only tested, against a search that skips nothing, and against perfect
-play over the last six moves. Its moves go through the same rules as a person's, so each is checked as
-it's played.
+## What's only tested
+`stet test --scripts` runs the tests.
+
+- What you type is read as the right command or option, what's printed is right, and the program
+  doesn't crash or hang.
+- A dealt string has the right beads, and in a tumble the loose beads fall and land where they should.
+- `moves`, `hint` and the computer consider every allowed move. The computer's play is compared with a
+  search that skips nothing, and the hard level with perfect play over the last six moves. Each of its
+  moves is checked against the rules as it's played.
+- After an undo or a resume, hints are the same, and so are replies at the same level. Changing the
+  level before anyone has moved gives the same whole game as starting at that level.
+- The file is written when it should be, reads back as it was written, and survives a kill, a power
+  cut or a failing disk. A write that fails is noticed and reported, and saving then recovers, within
+  the limits above.
+- `save` never replaces a file, and uses exactly the name that you typed. A file that something else
+  has changed is left alone, within those limits too.
+- No file is touched without `--game` or `save`. Resuming leaves the file alone, unless it's the
+  computer's turn, when its move is saved.

@@ -37,9 +37,14 @@ test "each game is a new deal, which its printed number brings back" with scenar
   })
 }
 
+const readme: Str = embed "../../README.md"
+
 test "the example in README.md plays as it's shown" with scenarios {
   with_tool(() => {
-    expect run_command("--deal 3", input: "e5\nc1\n").stdout.lines().last_items(7) == [
+    printed = run_command("--deal 3", input: "e5\nc1\n").stdout
+    shown = printed.lines().last_items(27).map(line => "    {line}\n").join("")
+    expect readme.contains(`printf 'e5\nc1\n' | tmp/main --deal 3 | tail -n 27` + "\n{shown}\n")
+    expect printed.lines().last_items(7) == [
       "Player plays ruby on c1: 0 points",
       "Computer plays ruby on b1: 11 points",
       "  ring a1 b1 c1 +6, row a1 b1 c1 +3, row a1 b1 +2",
