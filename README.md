@@ -50,7 +50,7 @@ Under the picture are the latest moves, and each player's score and remaining be
   real bead in a ring, and 1 in a row. A shape and all its mirror copies score once.
 - Beads in a shape are set (`@@`, `##`, `$$`), and the others are loose. Once a game, you may spend
   your turn to **turn the tube**. The loose beads fall straight toward one mirror, and you score any
-  shapes that they make.
+  shapes that they make. A turn that would move no bead is refused.
 - After 12 turns each, the higher score wins. Equal scores are a draw.
 
 ## Playing a game
